@@ -1,0 +1,16 @@
+// Auditors' accounts, and signing in.
+import server/http { Anyone, NoLimit, Request, Response }
+import server/members
+import server/members_sql
+import server/verbs { Verbs }
+
+pub const accounts = members_sql.Accounts {}
+
+pub fn add_routes(edit router: http.Router<Text>) {
+  router.with(members.slow, group => group.write("POST /login", log_in))
+}
+
+// The library slows down anyone who guesses passwords.
+fn log_in(_: Anyone<NoLimit>, request: Request) -> Response {
+  members.log_in_by_name(request, accounts)
+}

@@ -1,0 +1,52 @@
+// Monetary-unit sampling for auditors. Any number of copies of this server can share one database.
+// NOTES.md lists the rules that must always hold.
+
+import cores
+import settings
+import system
+import server/config
+import server/db { Db }
+import server/http
+import server/members
+import server/members_sql
+import server/session
+import server/session_sql
+import ./auditors
+import ./database
+
+const admin_role = 1
+
+fn add_routes(edit router: http.Router<Text>) {
+  auditors.add_routes(edit router)
+  router.health("/healthz", () => true)
+}
+
+// HOSTS lists the names that the server answers to, and DATABASE_URL names the database.
+fn main() {
+  system.private_file_modes()
+  host = settings.host("HOST") else "127.0.0.1"
+  port = settings.port("PORT") else 8080
+  http_config = http.Config { max_body: 65_536, staff_role: admin_role }
+
+  // Check the settings first, since a migration can't be undone.
+  http_config.validate(host)
+
+  // A whole team writes one running total at once. At read committed they queue for its lock, where
+  // serializable transactions would keep failing and running again.
+  var opened = db.open_from_settings(db.all_read_committed())
+  opened.migrate<database.Migrations>()
+
+  with Db = opened, session.Sessions = session_sql.in_db() {
+    members.add_admin_from_env("ADMIN_NAME", "ADMIN_PASSWORD", auditors.accounts, admin_role)
+    cores.each(config.core_count(port), _ => {
+      http.serve(
+        host,
+        port,
+        http_config,
+        request => members_sql.identify_caller(request, auditors.accounts),
+        http.json_errors,
+        add_routes,
+      )
+    })
+  }
+}
