@@ -3,6 +3,7 @@ import server/db
 import server/idempotency_sql
 import server/jobs_sql
 import server/members_sql
+import server/owned
 import server/session_sql
 
 pub type Migrations {}
@@ -18,5 +19,24 @@ pub Migrations is db.Schema {
     session_sql.create_table,
     jobs_sql.create_calls_table,
     members_sql.create_reset_table,
+    owned.create_memberships_table,
+    db.step(
+      "create_engagement",
+      """
+        create table engagement (
+          id text primary key,
+          name text not null,
+          interval_cents bigint not null,
+          start_cents bigint not null,
+          start_was_drawn boolean not null,
+          set_by text not null references st_member,
+          set_at timestamptz not null default now(),
+          entry_count bigint not null default 0,
+          total_cents bigint not null default 0,
+          selected_count bigint not null default 0,
+          point_count bigint not null default 0,
+          constraint start_is_in_first_interval check (start_cents between 1 and interval_cents))
+        """,
+    ),
   ]
 }

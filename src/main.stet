@@ -13,11 +13,13 @@ import server/session
 import server/session_sql
 import ./auditors
 import ./database
+import ./engagements
 
 const admin_role = 1
 
 fn add_routes(edit router: http.Router<Text>) {
   auditors.add_routes(edit router)
+  engagements.add_routes(edit router)
   router.health("/healthz", () => true)
 }
 

@@ -1,0 +1,64 @@
+// Who may reach which rows. Each engagement is a tenant, whose members are its team. A statement
+// takes each table from one of these functions, so it only reaches the caller's engagements.
+import json { Json }
+import sql { Row }
+import server/db { Tx }
+import server/http { SignedIn }
+import server/owned
+import server/row_ids
+import server/tables { Admits, OfTenant }
+import server/verbs
+
+pub type Role = lead | member
+pub Role is Json
+pub Role is Row
+
+data Seat is Row { role: Role }
+type Seats = tables.Seats<Seat>
+
+pub type Engagements {}
+
+Engagements is tables.OfTenant {
+  name = "engagement"
+  tenant_column = "id"
+  fixed = ["interval_cents", "start_cents", "start_was_drawn", "set_by", "set_at"]
+  may_cross = ["set_by"]
+}
+
+pub Engagements is row_ids.Table {
+  fn column() -> row_ids.Column { Engagements.whole().ids_in("id") }
+}
+
+// A caller who is on the team of the engagement in the path. Anyone else gets 404.
+pub check Teammate { engagement: owned.Tenant, role: Role, pub readonly id: Text }
+
+data InEngagement { engagement: Text }
+
+pub Teammate is verbs.Caller<Text> {
+  checks = ["on the team"]
+
+  // In a change, this also locks the engagement, so nobody's write is saved after their removal.
+  fn admit(take by: SignedIn<Text>, given: InEngagement, edit tx: Tx) -> Teammate {
+    (engagement, seat) = Seats.admit_in(edit tx, by.owner(), given.engagement)
+    Teammate { engagement, role: seat.role, id: by.id }
+  }
+}
+
+// Starts a team whose lead is the caller. Add its engagement in the same transaction.
+pub fn new_team(edit tx: Tx, caller: SignedIn<Text>) -> Teammate {
+  engagement = owned.create_tenant(edit tx, caller.owner(), Role.lead.name)
+  Teammate { engagement, role: :lead, id: caller.id }
+}
+
+pub fn engagements_of(caller: SignedIn<Text>) -> sql.Rows<Engagements> {
+  Engagements.readable_in(Seats.tenants_of(caller.owner()))
+}
+
+pub fn engagement(caller: Teammate) -> sql.Rows<Engagements> {
+  Engagements.readable(caller.engagement)
+}
+
+pub fn engagement_to_write(caller: Teammate) -> sql.Writable<Engagements> {
+  tables.any_owner_references<Engagements>()  // set_by is always the caller.
+  Engagements.writable(caller.engagement)
+}
