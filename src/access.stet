@@ -1,5 +1,6 @@
 // Who may reach which rows. Each engagement is a tenant, whose members are its team. A statement
 // takes each table from one of these functions, so it only reaches the caller's engagements.
+import error
 import json { Json }
 import sql { Row }
 import server/db { Tx }
@@ -61,4 +62,11 @@ pub fn engagement(caller: Teammate) -> sql.Rows<Engagements> {
 pub fn engagement_to_write(caller: Teammate) -> sql.Writable<Engagements> {
   tables.any_owner_references<Engagements>()  // set_by is always the caller.
   Engagements.writable(caller.engagement)
+}
+
+pub fn team(caller: Teammate) -> sql.Rows<Seats> { Seats.readable(caller.engagement) }
+
+pub fn team_to_change(caller: Teammate) -> sql.Writable<Seats> {
+  if caller.role is not :lead { fail error.forbidden() }
+  Seats.writable(caller.engagement)
 }

@@ -14,12 +14,14 @@ import server/session_sql
 import ./auditors
 import ./database
 import ./engagements
+import ./teams
 
 const admin_role = 1
 
 fn add_routes(edit router: http.Router<Text>) {
   auditors.add_routes(edit router)
   engagements.add_routes(edit router)
+  teams.add_routes(edit router)
   router.health("/healthz", () => true)
 }
 

@@ -154,3 +154,32 @@ test "a retry under the same key doesn't draw another start" {
     expect ann.get("/engagements").int_at("items.size") == 1
   })
 }
+
+// ## Teams
+
+fn new_teammate(lead: TestClient, path: Str, name: Str) -> TestClient {
+  auditor = new_auditor(name)
+  expect lead.put("{path}/team/{name}", "").status() == 204
+  auditor
+}
+
+test "only the lead changes the team, and stays on it" {
+  with_server(() => {
+    (ann, cy) = (new_auditor("ann"), new_auditor("cy"))
+    path = new_engagement(ann, 100, 30)
+    bo = new_teammate(ann, path, "bo")
+    expect bo.get(path).text_at("set_by") == "ann"
+
+    expect bo.put("{path}/team/cy", "").status() == 403
+    expect bo.delete("{path}/team/ann").status() == 403
+    expect cy.put("{path}/team/cy", "").status() == 404
+    expect ann.put("{path}/team/nobody", "").status() == 404
+    expect ann.put("{path}/team/ann", "").status() == 204
+    expect ann.delete("{path}/team/ann").status() == 409
+    expect bo.get("{path}/team").json_at("items")
+      == `[{"name":"ann","role":"lead"},{"name":"bo","role":"member"}]`
+
+    expect ann.delete("{path}/team/bo").status() == 204
+    expect bo.get(path).status() == 404 and bo.get("/engagements").int_at("items.size") == 0
+  })
+}

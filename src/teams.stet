@@ -1,0 +1,47 @@
+// An engagement's lead chooses its team.
+import error
+import json { Json }
+import sql { Row }
+import server/db { Tx }
+import server/http
+import server/members_sql
+import server/verbs { Verbs }
+import ./access { Role, Teammate }
+import ./auditors
+
+pub fn add_routes(edit router: http.Router<Text>) {
+  router.query("GET /engagements/:engagement/team", list)
+  router.change("PUT /engagements/:engagement/team/:name", add)
+  router.change("DELETE /engagements/:engagement/team/:name", remove)
+}
+
+data Auditor is Json, Row { name: Text, role: Role }
+data Team is Json { items: List<Auditor> }
+
+fn list(caller: Teammate, edit tx: Tx) -> Team {
+  items = tx.all<Auditor>("""
+    select auditor.name, seat.role from {access.team(caller)} seat
+    join {members_sql.member_names()} auditor on auditor.id = seat.who
+    order by seat.n
+    """)
+  Team { items }
+}
+
+fn add(caller: Teammate, edit tx: Tx, name: Str) {
+  team = access.team_to_change(caller)
+  id = auditors.id_of(edit tx, name)
+  _ = tx.execute("""
+    insert into {team} (who, role) values ({id}, {Role.member})
+    on conflict (tenant, who) do nothing
+    """)
+}
+
+fn remove(caller: Teammate, edit tx: Tx, name: Str) {
+  team = access.team_to_change(caller)
+  id = auditors.id_of(edit tx, name)
+  if id == caller.id {
+    fail error.conflict("The lead can't leave the team.", code: "is_lead")
+  }
+
+  tx.must_change("delete from {team} where who = {id}")
+}
