@@ -30,6 +30,14 @@ pub Engagements is row_ids.Table {
   fn column() -> row_ids.Column { Engagements.whole().ids_in("id") }
 }
 
+pub type Entries {}
+
+Entries is tables.OfTenant {
+  name = "entry"
+  tenant_column = "engagement_id"
+  may_cross = ["added_by"]
+}
+
 // A caller who is on the team of the engagement in the path. Anyone else gets 404.
 pub check Teammate { engagement: owned.Tenant, role: Role, pub readonly id: Text }
 
@@ -69,4 +77,9 @@ pub fn team(caller: Teammate) -> sql.Rows<Seats> { Seats.readable(caller.engagem
 pub fn team_to_change(caller: Teammate) -> sql.Writable<Seats> {
   if caller.role is not :lead { fail error.forbidden() }
   Seats.writable(caller.engagement)
+}
+
+pub fn entries_to_write(caller: Teammate) -> sql.Writable<Entries> {
+  tables.any_owner_references<Entries>()  // added_by is always the caller.
+  Entries.writable(caller.engagement)
 }

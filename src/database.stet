@@ -1,5 +1,6 @@
 // The tables.
 import server/db
+import server/db_group
 import server/idempotency_sql
 import server/jobs_sql
 import server/members_sql
@@ -36,6 +37,27 @@ pub Migrations is db.Schema {
           selected_count bigint not null default 0,
           point_count bigint not null default 0,
           constraint start_is_in_first_interval check (start_cents between 1 and interval_cents))
+        """,
+    ),
+    db_group.create_table,
+    db.step(
+      "create_entry",
+      """
+        create table entry (
+          engagement_id text not null references engagement,
+          reference text not null,
+          description text not null,
+          position bigint not null,
+          cents_before bigint not null,
+          amount_cents bigint not null check (amount_cents >= 0),
+          selected boolean not null,
+          points bigint not null,
+          first_point bigint,
+          last_point bigint,
+          added_by text not null references st_member,
+          added_at timestamptz not null default now(),
+          primary key (engagement_id, reference),
+          unique (engagement_id, position))
         """,
     ),
   ]

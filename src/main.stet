@@ -14,6 +14,7 @@ import server/session_sql
 import ./auditors
 import ./database
 import ./engagements
+import ./entries
 import ./teams
 
 const admin_role = 1
@@ -22,6 +23,7 @@ fn add_routes(edit router: http.Router<Text>) {
   auditors.add_routes(edit router)
   engagements.add_routes(edit router)
   teams.add_routes(edit router)
+  entries.add_routes(edit router)
   router.health("/healthz", () => true)
 }
 

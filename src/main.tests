@@ -183,3 +183,96 @@ test "only the lead changes the team, and stays on it" {
     expect bo.get(path).status() == 404 and bo.get("/engagements").int_at("items.size") == 0
   })
 }
+
+// ## Entries
+
+data Sent is json.Json { reference: Text, amount_cents: Int, description: Text = "" }
+
+fn send_entries(sender: TestClient, path: Str, entries: [Sent]) -> Reply {
+  sender.post("{path}/entries", "\{\"entries\":{json.encode(entries)}}")
+}
+
+fn send(sender: TestClient, path: Str, amounts: [(Str, Int)]) -> Reply {
+  entries = amounts.map(((reference, amount_cents)) => Sent { reference, amount_cents })
+  send_entries(sender, path, entries)
+}
+
+// Returns the counts of entries, cents, selected entries and points.
+fn totals(client: TestClient, path: Str) -> List<Int> {
+  shown = client.get(path)
+  names: List<Text> = ["entry_count", "total_cents", "selected_count", "point_count"]
+  names.map(name => shown.int_at("totals.{name}"))
+}
+
+test "each entry is told its place and its points" {
+  with_server(() => {
+    ann = new_auditor("ann")
+    path = new_engagement(ann, 100, 30)
+    bo = new_teammate(ann, path, "bo")
+
+    first = send(ann, path, [("a", 29), ("b", 1), ("c", 0)])
+    expect [0, 1, 2].all(i => first.int_at("entries.{i}.place.position") == i + 1)
+    expect first.json_at("entries.0.place.selected") == "false"
+    expect first.json_at("entries.0.place.first_point") == "null"
+    expect first.int_at("entries.1.place.first_point") == 30
+
+    expect send(bo, path, [("d", 320)]).json_at("entries.0.place")
+      == `{"position":4,"cents_before":30,"amount_cents":320,"selected":true,"points":3,`
+        + `"first_point":130,"last_point":330}`
+    expect totals(ann, path) == [4, 350, 2, 4]
+
+    // Another engagement has its own references and its own running total.
+    other = new_engagement(ann, 100, 30)
+    expect send(ann, other, [("a", 5)]).int_at("entries.0.place.cents_before") == 0
+    expect send(bo, other, [("b", 5)]).status() == 404
+  })
+}
+
+test "an entry that's sent again keeps its place, whoever sends it" {
+  with_server(() => {
+    ann = new_auditor("ann")
+    path = new_engagement(ann, 100, 30)
+    first = send(ann, path, [("a", 40), ("b", 5)])
+    again = send(new_teammate(ann, path, "bo"), path, [("c", 7), ("a", 40)])
+    expect again.json_at("entries.1.place") == first.json_at("entries.0.place")
+    expect again.json_at("entries.0.is_repeat") == "false"
+    expect again.json_at("entries.1.is_repeat") == "true"
+    expect totals(ann, path) == [3, 52, 1, 1]
+  })
+}
+
+test "a batch with a bad entry saves nothing, and leaves no gap" {
+  with_server(() => {
+    ann = new_auditor("ann")
+    path = new_engagement(ann, 100, 30)
+    expect send(ann, path, [("INV-1", 40)]).status() == 200
+
+    changed = send(ann, path, [("b", 5), ("INV-1", 41)])
+    expect changed.status() == 409 and changed.contains("reference_taken")
+    expect changed.contains("INV-1")
+    reworded = Sent { reference: "INV-1", amount_cents: 40, description: "Another" }
+    expect send_entries(ann, path, [reworded]).status() == 409
+    expect send(ann, path, [("b", 5), ("b", 5)]).status() == 400
+    expect send(ann, path, [("b", 5), ("credit", -1)]).status() == 400
+    expect send(ann, path, [("b", 5), ("", 1)]).status() == 400
+    expect send(ann, path, [("b", 5), ("nul\u{0}", 1)]).status() == 400
+    fraction = `{"entries": [{"reference": "b", "amount_cents": 1.5}]}`
+    expect ann.post("{path}/entries", fraction).status() == 400
+    expect send(ann, path, []).status() == 200
+
+    expect totals(ann, path) == [1, 40, 1, 1]
+    expect send(ann, path, [("b", 5)]).int_at("entries.0.place.position") == 2
+  })
+}
+
+test "the running total is exact up to the largest Int, and is refused past it" {
+  with_server(() => {
+    (ann, most) = (new_auditor("ann"), Int.max_value())
+    path = new_engagement(ann, 1, 1)
+    expect send(ann, path, [("a", most - 1)]).int_at("entries.0.place.last_point") == most - 1
+    over = send(ann, path, [("b", 1), ("c", 1)])
+    expect over.status() == 409 and over.contains("total_too_large")
+    expect send(ann, path, [("b", 1)]).int_at("entries.0.place.first_point") == most
+    expect totals(ann, path) == [2, most, 2, most]
+  })
+}

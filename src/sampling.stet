@@ -23,7 +23,7 @@ pub data Totals is Json, Row {
 
 // An entry's place. It covers the cents from cents_before + 1 to cents_before + amount_cents, and
 // its points are an interval apart, from first_point to last_point.
-pub data Placement is Json, Row {
+pub data Placement is Row {
   position: Count,
   cents_before: Cents,
   amount_cents: Cents,
@@ -32,6 +32,8 @@ pub data Placement is Json, Row {
   first_point: Cents?,
   last_point: Cents?,
 }
+
+pub Placement is Json { writes_null = true }
 
 // The running total would no longer fit in an Int.
 pub data TotalTooLarge {}

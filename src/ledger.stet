@@ -1,0 +1,120 @@
+// The one place where entries are saved and a running total moves.
+import error
+import json { Json }
+import sql { Row }
+import server/db { Tx }
+import server/db_group
+import server/row_ids
+import ./access { Teammate }
+import ./sampling { Cents, Placement, Plan, Totals }
+
+pub type Reference = Text where 1 <= it.size <= 200
+pub type Description = Text where it.size <= 1_000
+
+// An entry as the team sends it.
+pub data NewEntry is Json {
+  reference: Reference,
+  amount_cents: Cents,
+  description: Description = "",
+}
+
+// is_repeat says that the entry already had this place, and wasn't counted again.
+pub data Receipt is Json { reference: Text, place: Placement, is_repeat: Bool }
+pub Receipt is row_ids.Searchable { skip reference }  // It only echoes the request.
+
+data Sample is Row { plan: Plan, totals: Totals }
+data SavedEntry is Row { description: Text, place: Placement, added_by: Text }
+
+// The rows that one arrival may change: its engagement's, and the entry that has its reference.
+data Rows { sample: Sample? = none, entry: SavedEntry? = none }
+
+type Refusal = reference_taken | total_too_large
+
+// Gives `new` its place, unless it has one.
+fn record(edit sample: Sample, edit entry: SavedEntry?, new: NewEntry, sender: Str) -> Receipt {
+  claim sample.plan == (old sample).plan
+  claim if fails { sample == old sample and entry == old entry }
+  claim if succeeds {
+    entry is some(saved) and result.place == saved.place and result.reference == new.reference
+  }
+
+  // An entry that has its place is never changed or counted again, and never stands in for another.
+  claim if old entry is some(saved) {
+    sample == old sample
+      and entry == old entry
+      and succeeds
+        == (saved.place.amount_cents == new.amount_cents and saved.description == new.description)
+  }
+
+  // Any other gets the next place, which depends only on the plan, the totals and its amount.
+  claim if old entry is none {
+    fails == ((old sample).totals.total_cents + new.amount_cents > Int.max_value())
+  }
+
+  claim if succeeds and old entry is none {
+    sampling.is_next_place(sample.plan, (old sample).totals, new.amount_cents, result.place)
+      and sampling.is_counted_once((old sample).totals, result.place, sample.totals)
+  }
+
+  claim if succeeds and old entry is none and new.amount_cents >= sample.plan.interval_cents {
+    result.place.selected
+  }
+
+  claim if succeeds { result.is_repeat == (old entry is not none) }
+
+  if entry is some(saved) {
+    if saved.place.amount_cents != new.amount_cents or saved.description != new.description {
+      fail Refusal.reference_taken
+    }
+
+    return Receipt { reference: new.reference, place: saved.place, is_repeat: true }
+  }
+
+  place = sampling.place(sample.plan, edit sample.totals, new.amount_cents) catch _ {
+    fail Refusal.total_too_large
+  }
+
+  entry = SavedEntry { description: new.description, place, added_by: sender }
+  Receipt { reference: new.reference, place, is_repeat: false }
+}
+
+// Places the entries one after another, with the engagement's running total locked until the
+// transaction ends. If any is refused, none is saved.
+pub fn add(edit tx: Tx, sender: Teammate, entries: [NewEntry]) -> List<Receipt> {
+  sample_key = db_group.owned_tables(access.engagement_to_write(sender)).key([])
+  entry_keys = db_group.owned_tables(access.entries_to_write(sender))
+  db_group.update_each(
+    edit tx,
+    entries,
+    Rows {},
+    (rows, groups, new) => {
+      groups.add(sample_key, edit rows.sample, sample_table, _ => true)
+      groups.add(entry_keys.key([new.reference]), edit rows.entry, entry_table, _ => true)
+    },
+    (rows, new) => {
+      edit sample = rows.sample else panic("a team is created along with its engagement")
+      record(edit sample, edit rows.entry, new, sender.id) catch refusal {
+        fail refusal.to_error(new.reference)
+      }
+    },
+  )
+}
+
+fn sample_table(edit sample: Sample?, edit tables: db_group.Tables) {
+  tables.row("engagement (id)", edit sample)
+}
+
+fn entry_table(edit entry: SavedEntry?, edit tables: db_group.Tables) {
+  tables.row("entry (engagement_id, reference)", edit entry)
+  tables.lock_by(["engagement_id"])
+}
+
+// The reference goes to the client as the field's name, which keeps it out of the log.
+fn Refusal.to_error(self, reference: Str) -> error.Error {
+  conflict = match self {
+    :reference_taken => error.conflict("already names a different entry", code: "reference_taken")
+    :total_too_large => error.conflict("would overflow the running total", code: "total_too_large")
+  }
+
+  error.with_field(conflict, reference)
+}
