@@ -83,3 +83,5 @@ pub fn entries_to_write(caller: Teammate) -> sql.Writable<Entries> {
   tables.any_owner_references<Entries>()  // added_by is always the caller.
   Entries.writable(caller.engagement)
 }
+
+pub fn entries(caller: Teammate) -> sql.Rows<Entries> { Entries.readable(caller.engagement) }

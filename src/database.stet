@@ -60,5 +60,9 @@ pub Migrations is db.Schema {
           unique (engagement_id, position))
         """,
     ),
+    db.step(
+      "index_selection",
+      "create index concurrently if not exists selection on entry (engagement_id, position) where selected",
+    ),
   ]
 }

@@ -15,6 +15,7 @@ import ./auditors
 import ./database
 import ./engagements
 import ./entries
+import ./reports
 import ./teams
 
 const admin_role = 1
@@ -24,6 +25,7 @@ fn add_routes(edit router: http.Router<Text>) {
   engagements.add_routes(edit router)
   teams.add_routes(edit router)
   entries.add_routes(edit router)
+  reports.add_routes(edit router)
   router.health("/healthz", () => true)
 }
 

@@ -276,3 +276,26 @@ test "the running total is exact up to the largest Int, and is refused past it" 
     expect totals(ann, path) == [2, most, 2, most]
   })
 }
+
+// ## Reports
+
+fn references_in(page: Reply) -> List<Text> {
+  List.filled_by(page.int_at("items.size"), i => page.text_at("items.{i}.reference"))
+}
+
+test "entries and the selection are listed in the order they were placed, a page at a time" {
+  with_server(() => {
+    ann = new_auditor("ann")
+    path = new_engagement(ann, 100, 30)
+    _ = send(ann, path, [("z", 30), ("y", 99)])
+    placed = send(new_teammate(ann, path, "bo"), path, [("x", 250), ("w", 0), ("v", 51)])
+    _ = send(ann, new_engagement(ann, 100, 30), [("elsewhere", 500)])
+    expect references_in(ann.get("{path}/entries")) == ["z", "y", "x", "w", "v"]
+
+    first = ann.get("{path}/selection?limit=2")
+    expect references_in(first) == ["z", "x"]
+    expect first.json_at("items.1.place") == placed.json_at("entries.0.place")
+    expect first.text_at("items.0.added_by") == "ann" and first.text_at("items.1.added_by") == "bo"
+    expect references_in(ann.get("{path}/selection?after={first.text_at("next")}")) == ["v"]
+  })
+}
