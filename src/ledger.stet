@@ -6,7 +6,7 @@ import server/db { Tx }
 import server/db_group
 import server/row_ids
 import ./access { Teammate }
-import ./sampling { Cents, Placement, Plan, Totals }
+import ./sampling { Cents, Placement, Sample }
 
 pub type Reference = Text where 1 <= it.size <= 200
 pub type Description = Text where it.size <= 1_000
@@ -22,7 +22,6 @@ pub data NewEntry is Json {
 pub data Receipt is Json { reference: Text, place: Placement, is_repeat: Bool }
 pub Receipt is row_ids.Searchable { skip reference }  // It only echoes the request.
 
-data Sample is Row { plan: Plan, totals: Totals }
 data SavedEntry is Row { description: Text, place: Placement, added_by: Text }
 
 // The rows that one arrival may change: its engagement's, and the entry that has its reference.

@@ -1,4 +1,5 @@
 // These tests run the real server beside an empty database, on a simulated network and clock.
+import csv
 import json
 import keys { FakeKeys }
 import server/db { Schema }
@@ -297,5 +298,44 @@ test "entries and the selection are listed in the order they were placed, a page
     expect first.json_at("items.1.place") == placed.json_at("entries.0.place")
     expect first.text_at("items.0.added_by") == "ann" and first.text_at("items.1.added_by") == "bo"
     expect references_in(ann.get("{path}/selection?after={first.text_at("next")}")) == ["v"]
+  })
+}
+
+fn rows_in(download: Reply) -> List<List<Text>> {
+  expect download.status() == 200 and download.body.starts_with("\u{feff}")
+  csv.rows(download.body.trim_prefix("\u{feff}"), ',')
+}
+
+test "the download has each selected entry with its points, and no cell that would run" {
+  with_server(() => {
+    ann = new_auditor("ann")
+    path = new_engagement(ann, 100, 30)
+    header = "position,reference,description,amount_cents,cents_before,points,first_point,"
+      + "last_point,interval_cents"
+    expect rows_in(ann.get("{path}/selection.csv")).map(cells => cells.join(",")) == [header]
+
+    _ = send_entries(ann, path, [
+      Sent { reference: "007", amount_cents: 30, description: "Café, \"large\"\nto go" },
+      Sent { reference: "missed", amount_cents: 99 },
+      Sent { reference: "rent", amount_cents: 250, description: "=1+1" },
+    ])
+    download = ann.get("{path}/selection.csv")
+    expect download.header("content-type") == "text/csv; charset=utf-8"
+    expect download.header("content-disposition").contains("selection-of-3-entries.csv")
+    expect rows_in(download)[1..].map(cells => cells.join("|"))
+      == ["1|'007|Café, \"large\"\nto go|30|0|1|30|30|100", "3|rent|'=1+1|250|129|3|130|330|100"]
+  })
+}
+
+test "a download of several batches has every selected entry once" {
+  with_server(() => {
+    ann = new_auditor("ann")
+    path = new_engagement(ann, 3, 1)
+    entries = List.filled_by(800, i => Sent { reference: "e{i}", amount_cents: 2 })
+    expect send_entries(ann, path, entries).status() == 200
+
+    // The points are 1, 4, 7 and so on, which miss every third entry.
+    expected = List.filled_by(800, i => i + 1).filter(n => n % 3 != 0).map(n => "{n}")
+    expect rows_in(ann.get("{path}/selection.csv"))[1..].map(cells => copy cells[0]) == expected
   })
 }

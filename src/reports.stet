@@ -1,17 +1,22 @@
 // The routes that report an engagement's entries and its selection, in the order they were placed.
+import csv
 import json { Json }
 import sql { Row }
+import tasks
 import server/db { Page, Tx }
 import server/http
 import server/members_sql
 import server/owned
+import server/row
+import server/sheets
 import server/verbs { Verbs }
 import ./access { Entries, Teammate }
-import ./sampling { Placement }
+import ./sampling { Placement, Sample }
 
 pub fn add_routes(edit router: http.Router<Text>) {
   router.query("GET /engagements/:engagement/entries", list_entries)
   router.query("GET /engagements/:engagement/selection", list_selection)
+  router.stream("GET /engagements/:engagement/selection.csv", download_selection)
 }
 
 data Entry is Json, Row {
@@ -44,4 +49,71 @@ fn list_entries(caller: Teammate, edit tx: Tx, paging: Paging) -> Page<Entry> {
 
 fn list_selection(caller: Teammate, edit tx: Tx, paging: Paging) -> Page<Entry> {
   tx.page<Entry>(selection(caller), "position", paging.page())
+}
+
+// ## The download
+// An entry may hold any number of points, so its row has the first, the last and the step between.
+data SheetRow is csv.Csv {
+  position: Int,
+  reference: Text,
+  description: Text,
+  amount_cents: Int,
+  cents_before: Int,
+  points: Int,
+  first_point: Int?,
+  last_point: Int?,
+  interval_cents: Int,
+}
+
+fn Entry.to_sheet_row(self, interval_cents: Int) -> SheetRow {
+  SheetRow {
+    position: @place.position,
+    reference: @reference,
+    description: @description,
+    amount_cents: @place.amount_cents,
+    cents_before: @place.cents_before,
+    points: @place.points,
+    first_point: @place.first_point,
+    last_point: @place.last_point,
+    interval_cents,
+  }
+}
+
+// Positions are committed in order and entries never change. So stopping at the count that was read
+// first gives the selection as it was then, and no transaction stays open for a slow client.
+fn download_selection(caller: Teammate, edit out: http.Stream) {
+  sample = tasks.limit_waits(30s, () => {
+    row.required(db.one<Sample>("select * from {access.engagement(caller)}"))
+  })
+
+  count = sample.totals.entry_count
+  head = http.bytes(200, sheets.content_type, []).as_attachment("selection-of-{count}-entries.csv")
+
+  out.send_with(head, to => {
+    // As a :codes column, a reference such as 007 or MAR12 isn't taken for a number or a date.
+    var sheet = csv.Writer.for_people(',', [:general, :codes]), last_position = 0
+    sheet.write_header<SheetRow>()
+    to.add("\u{feff}{sheet.take_text()}")  // Excel needs this mark to read UTF-8.
+
+    loop {
+      batch = selected_between(caller, last_position, count)
+      last = batch.last() else break
+      last_position = last.place.position
+      for entry in batch {
+        sheet.write_record(entry.to_sheet_row(sample.plan.interval_cents)) catch _ {
+          panic("a row has the header's columns")
+        }
+      }
+
+      to.add(sheet.take_text())
+    }
+  })
+}
+
+// Returns the next few selected entries after the position `after`, up to the position `last`.
+fn selected_between(caller: Teammate, after: Int, last: Int) -> List<Entry> {
+  tasks.limit_waits(30s, () => db.all<Entry>("""
+    select * from {selection(caller)} entry where position > {after} and position <= {last}
+    order by position limit 500
+    """))
 }

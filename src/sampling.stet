@@ -21,6 +21,8 @@ pub data Totals is Json, Row {
   point_count: Count = 0,
 }
 
+pub data Sample is Row { plan: Plan, totals: Totals }
+
 // An entry's place. It covers the cents from cents_before + 1 to cents_before + amount_cents, and
 // its points are an interval apart, from first_point to last_point.
 pub data Placement is Row {
