@@ -2,6 +2,8 @@
 import csv
 import json
 import keys { FakeKeys }
+import tasks
+import server/access_test { Customer }
 import server/db { Schema }
 import server/scenarios { Reply, TestClient, anonymous, as_user }
 import server/test_db
@@ -338,4 +340,116 @@ test "a download of several batches has every selected entry once" {
     expected = List.filled_by(800, i => i + 1).filter(n => n % 3 != 0).map(n => "{n}")
     expect rows_in(ann.get("{path}/selection.csv"))[1..].map(cells => copy cells[0]) == expected
   })
+}
+
+// ## Several senders, and failures
+
+// Checks all that's saved against a walk through the sampling points, in the order assigned.
+fn expect_sound(client: TestClient, path: Str, interval: Int, start: Int, sent: [(Str, Int)]) {
+  page = client.get("{path}/entries")
+  references = references_in(page)
+  expect references.sorted() == sent.map(((reference, _)) => "{reference}").sorted()
+
+  var total = 0, next_point = start, selected = List<Text>(), point_count = 0
+  for i, reference in references {
+    amount = page.int_at("items.{i}.place.amount_cents")
+    expect sent.any(one => one.0 == reference and one.1 == amount)
+    expect page.int_at("items.{i}.place.position") == i + 1
+    expect page.int_at("items.{i}.place.cents_before") == total
+    total += amount
+
+    var points = 0
+    while next_point <= total {
+      points += 1
+      next_point += interval
+    }
+
+    expect page.int_at("items.{i}.place.points") == points
+    if points > 0 or amount >= interval { selected.push(reference) }
+    point_count += points
+  }
+
+  expect references_in(client.get("{path}/selection")) == selected
+  expect totals(client, path) == [sent.size, total, selected.size, point_count]
+}
+
+// Senders take overlapping runs of these, so they race for the same references too.
+const ledger_lines: [(Str, Int); 6] = [
+  ("a", 29),
+  ("b", 100),
+  ("c", 1),
+  ("d", 0),
+  ("e", 250),
+  ("f", 99),
+]
+
+test "teammates who send at once get one unbroken running total" {
+  with_server(() => {
+    ann = new_auditor("ann")
+    path = new_engagement(ann, 100, 30)
+    team = [ann, new_teammate(ann, path, "bo")]
+    replies = tasks.map_index(5, i => send(team[i % 2], path, ledger_lines[i..i + 2]))
+    expect replies.all(reply => reply.status() == 200)
+
+    // The last entry of one batch is the first of the next, and just one of them placed it.
+    for i in 0..4 {
+      expect replies[i].json_at("entries.1.place") == replies[i + 1].json_at("entries.0.place")
+      expect replies[i].json_at("entries.1.is_repeat")
+        != replies[i + 1].json_at("entries.0.is_repeat")
+    }
+
+    expect_sound(ann, path, 100, 30, ledger_lines)
+  })
+}
+
+test "whatever fails, a place that was given stays, and a retry counts each entry once" {
+  set_time_limit(5m)
+  with_server(() => {
+    admin = log_in("admin")
+    path = new_engagement(admin, 100, 30)
+    tries =
+      simulate(() => tasks.map_index(2, i => send(admin, path, ledger_lines[2 * i..2 * i + 4])))
+
+    for i in reverse 0..2 {
+      retry = send(admin, path, ledger_lines[2 * i..2 * i + 4])
+      expect retry.status() == 200
+      if tries[i].end is :status(200) {
+        for at in 0..4 {
+          expect retry.json_at("entries.{at}.place") == tries[i].json_at("entries.{at}.place")
+        }
+      }
+    }
+
+    expect_sound(admin, path, 100, 30, ledger_lines)
+  })
+}
+
+// ## Access
+
+fn set_up_team(name: Str) -> Customer {
+  lead = new_auditor(name)
+  path = new_engagement(lead, 100, 30, name)
+  _ = new_engagement(lead, 50, 5, "{name} again")
+  (member, leaver) = (new_teammate(lead, path, "{name}2"), new_teammate(lead, path, "{name}3"))
+  _ = send(member, path, [("{name} rent", 250), ("{name} wages", 500), ("{name} tea", 1)])
+  for list in ["/engagements", "{path}/entries", "{path}/selection"] {
+    _ = lead.get("{list}?after={lead.get("{list}?limit=1").text_at("next")}")
+  }
+
+  Customer {
+    people: [lead, member],
+    refused: [(member, "PUT DELETE /engagements/:engagement/team/*")],
+    leavers: [(leaver, lead.new_request("DELETE", "{path}/team/{name}3", ""))],
+  }
+}
+
+// This finds each route by itself, and fails if one team can see or change another's data.
+test "each route keeps teams apart" {
+  set_time_limit(5m)
+  access_test.run(with_server, set_up_team, [
+    // A lead may add any auditor.
+    :shared_input("PUT /engagements/:engagement/team/:name", "name"),
+    :shared_input("POST /join", "code"),  // It works for whoever was handed it.
+    :untested("/auditors/*"),             // Only the admin can call these, as the first tests show.
+  ])
 }
