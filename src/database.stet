@@ -1,6 +1,7 @@
 // The tables.
 import server/db
 import server/db_group
+import server/db_rules
 import server/idempotency_sql
 import server/jobs_sql
 import server/members_sql
@@ -63,6 +64,28 @@ pub Migrations is db.Schema {
     db.step(
       "index_selection",
       "create index concurrently if not exists selection on entry (engagement_id, position) where selected",
+    ),
+
+    // No route should ever break these. They also bind other programs, and changes by hand.
+    db_rules.on_update("entry_is_final", "entry", "false"),
+    db_rules.on_delete("entry_is_kept", "entry", "false"),
+    db_rules.on_update(
+      "plan_is_final",
+      "engagement",
+      """
+        new.interval_cents = old.interval_cents and new.start_cents = old.start_cents
+          and new.start_was_drawn = old.start_was_drawn
+          and new.set_by = old.set_by and new.set_at = old.set_at
+        """,
+    ),
+    db_rules.on_insert(
+      "entry_follows_the_last",
+      "entry",
+      """
+        (new.position = 1 and new.cents_before = 0) or new.cents_before = (
+          select cents_before + amount_cents from entry
+          where engagement_id = new.engagement_id and position = new.position - 1)
+        """,
     ),
   ]
 }

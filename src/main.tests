@@ -2,6 +2,7 @@
 import csv
 import json
 import keys { FakeKeys }
+import sql
 import tasks
 import server/access_test { Customer }
 import server/db { Schema }
@@ -421,6 +422,48 @@ test "whatever fails, a place that was given stays, and a retry counts each entr
     }
 
     expect_sound(admin, path, 100, 30, ledger_lines)
+  })
+}
+
+// ## The database's own rules
+
+fn is_refused(statement: sql.Statement) -> Bool {
+  with db.Pool = db.new_pool(), db.Db = test_db.of_scene() {
+    _ = db.execute(statement) catch _ { return true }
+  }
+
+  false
+}
+
+fn add_by_hand(position: Int, cents_before: Int) -> sql.Statement {
+  """
+    insert into entry (engagement_id, reference, description, position, cents_before, amount_cents,
+      selected, points, added_by)
+    select id, 'by hand', '', {position}, {cents_before}, 0, false, 0, set_by from engagement
+    """
+}
+
+test "the database refuses to change a plan or an entry, or to leave a gap" {
+  with_server(() => {
+    ann = new_auditor("ann")
+    _ = send(ann, new_engagement(ann, 100, 30), [("a", 40), ("b", 5)])
+
+    expect is_refused("update engagement set interval_cents = 200")
+    expect is_refused("update engagement set start_cents = 31")
+    expect is_refused("update engagement set start_was_drawn = true")
+    expect is_refused(
+      "update engagement set set_by = (select id from st_member where name = 'admin')"
+    )
+    expect is_refused("update engagement set set_at = set_at - interval '1 day'")
+    expect not is_refused("update engagement set name = 'Receivables'")
+
+    expect is_refused("update entry set selected = false")
+    expect is_refused("delete from entry where position = 2")
+    for (position, cents_before) in [(2, 40), (3, 44), (3, 46), (4, 45), (0, 0)] {
+      expect is_refused(add_by_hand(position, cents_before))
+    }
+
+    expect not is_refused(add_by_hand(3, 45))
   })
 }
 
