@@ -15,10 +15,19 @@ import ./auditors
 import ./database
 import ./engagements
 import ./entries
+import ./ledger
 import ./reports
 import ./teams
 
 const admin_role = 1
+
+// Only these write to the database, so every entry goes through the ledger's proved rules.
+claim never uses Db.write except [
+  auditors.add_routes,
+  engagements.create,
+  teams.add_routes,
+  ledger.add,
+]
 
 fn add_routes(edit router: http.Router<Text>) {
   auditors.add_routes(edit router)

@@ -58,6 +58,21 @@ pub spec fn is_next_place(plan: Plan, earlier: Totals, amount: Int, placed: Plac
     and placed.amount_cents == amount
     and placed.points == points_between(plan, before, before + amount)
     and placed.selected == (placed.points > 0)
+    and has_outermost_points(plan, placed)
+}
+
+// The first and last points are sampling points in the entry's stretch, with none in it before the
+// one or after the other. An entry that isn't selected has neither.
+spec fn has_outermost_points(plan: Plan, placed: Placement) -> Bool {
+  if placed.first_point is some(first) and placed.last_point is some(last) {
+    placed.selected
+      and is_point(plan, first)
+      and is_point(plan, last)
+      and first - plan.interval_cents <= placed.cents_before < first
+      and last <= placed.cents_before + placed.amount_cents < last + plan.interval_cents
+  } else {
+    not placed.selected and placed.first_point is none and placed.last_point is none
+  }
 }
 
 // Whether `later` is `earlier` with `placed` counted exactly once.
@@ -104,17 +119,6 @@ pub fn place(plan: Plan, edit totals: Totals, amount: Cents) -> Placement {
   // No large entry escapes the sample, and no entry of zero is in it.
   claim if succeeds and amount >= plan.interval_cents { result.selected }
   claim if succeeds and amount == 0 { not result.selected }
-
-  // The first and last points are sampling points in the entry's stretch, with none in it before
-  // the one or after the other.
-  claim if succeeds { (result.first_point is not none) == result.selected }
-  claim if succeeds { (result.last_point is not none) == result.selected }
-  claim if succeeds and result.first_point is some(first) and result.last_point is some(last) {
-    is_point(plan, first)
-      and is_point(plan, last)
-      and first - plan.interval_cents <= result.cents_before < first
-      and last <= result.cents_before + amount < last + plan.interval_cents
-  }
 
   before = totals.total_cents
   end = before.checked_add(amount) else fail TotalTooLarge {}
