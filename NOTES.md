@@ -13,3 +13,17 @@
 4. The selection depends only on the order in which entries were assigned, never on which server received them.
 5. Nobody can change the interval, the start, the record of who set them, or an entry that has its place.
 6. Only an engagement's team can see it or add to it.
+
+## Other rules
+- A batch is placed in its own order, with no other entry in between. If any of its entries is refused, none is saved.
+- An entry that's sent again with the same amount and description gets its first place, marked `is_repeat`. If either differs, the batch gets 409 `reference_taken`. A reference that's in one batch twice gets 400.
+- References are compared exactly, so INV-1 and inv-1 are two entries. A reference has 1 to 200 bytes, a description up to 1,000, and an engagement's name 1 to 200 characters.
+- A wrong plan or entry can't be corrected. Start another engagement. Engagements are never closed or deleted.
+- A running total can reach 2^63 − 1 cents, past which a batch gets 409 `total_too_large`. Amounts are JSON numbers, so a JavaScript client needs a BigInt parser past 2^53.
+- A download is the selection as it was when the download began, and its file name says how many entries had been placed by then.
+- In a download, a ' comes before a reference that has a digit (unless it's a plain short number), and before any text that a spreadsheet would run or change. The JSON lists have the exact text.
+- An engagement's lead never changes and can't leave. If the lead is disabled, the team carries on as it is.
+- The admin sees only the engagements whose team they're on.
+- An invitation's code works once, within a week, and inviting the same name again replaces it. Whoever holds it, including the admin, could use it first, so a lead should add someone once they say that they're in.
+- There's no password reset, and a disabled account stays disabled. Invite the person under a new name.
+- In a path, an auditor's name has to be spelled in the case that they were invited with.

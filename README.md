@@ -1,3 +1,75 @@
 # Dollar Unit Audit Sampling
 
-An HTTP service, on Postgres, that draws a monetary-unit sample from a ledger as its entries arrive. SPEC.md says what it's for, and NOTES.md has its rules.
+An HTTP service that draws a monetary-unit sample from a ledger as its entries arrive. A lead auditor sets an engagement's interval and random start, the team streams entries in through any number of servers that share one Postgres database, and the selection is downloaded for fieldwork. NOTES.md has the rules and the open questions.
+
+## Running it
+It needs Postgres 14 or later. `stet build` writes the program to tmp/main. Start it with these settings:
+
+| Setting | |
+|-|-|
+| `DATABASE_URL` | The database, whose tables it creates. Give every copy the same one. |
+| `ADMIN_NAME`, `ADMIN_PASSWORD` | The first account, which invites the auditors. |
+| `HOST`, `PORT`, `HOSTS` | Where it listens (127.0.0.1 and 8080 by default), and the host names that it answers to. |
+
+With `ADMIN_NAME=admin` and `ADMIN_PASSWORD='a long admin password'`:
+
+```sh
+api=http://127.0.0.1:8080
+field() { python3 -c "import json, sys; print(json.load(sys.stdin)['$1'])"; }
+
+# The admin invites Ann, who chooses a password and signs in.
+admin=$(curl -s $api/login --json '{"name": "admin", "password": "a long admin password"}' | field token)
+code=$(curl -s $api/auditors --oauth2-bearer "$admin" --json '{"name": "ann"}' | field code)
+curl -s $api/join --json '{"code": "'"$code"'", "password": "only ann knows this"}'
+ann=$(curl -s $api/login --json '{"name": "ann", "password": "only ann knows this"}' | field token)
+
+# She samples every $1,000, starting at $300.
+id=$(curl -s $api/engagements --oauth2-bearer "$ann" \
+  --json '{"name": "Payables", "interval_cents": 100000, "start_cents": 30000}' | field id)
+curl -s $api/engagements/$id/entries --oauth2-bearer "$ann" --json '{"entries": [
+  {"reference": "INV-1", "amount_cents": 12000},
+  {"reference": "INV-2", "amount_cents": 250000, "description": "Rent"}]}'
+curl -s $api/engagements/$id/selection.csv --oauth2-bearer "$ann"
+```
+
+The download has one row, for INV-2, which holds the points 30000, 130000 and 230000. The ' keeps a spreadsheet from taking a reference for a number or a date.
+
+```csv
+position,reference,description,amount_cents,cents_before,points,first_point,last_point,interval_cents
+"2","'INV-2","Rent","250000","12000","3","30000","230000","100000"
+```
+
+## Routes
+Bodies are JSON. Send the token from `/login` as a bearer token.
+
+| Route | Who | What it does |
+|-|-|-|
+| `POST /auditors` | The admin | Takes a `name`, and returns a `code` to hand over. |
+| `POST /auditors/:name/disable` | The admin | Shuts an auditor out. |
+| `POST /join` | Anyone | Takes that `code` and a new `password`. |
+| `POST /login` | Anyone | Takes a `name` and a `password`, and returns a `token`. |
+| `POST /logout` | An auditor | Ends the session. |
+| `POST /password` | An auditor | Takes `password` and `new_password`, and returns a new `token`. |
+| `POST /engagements` | An auditor, who becomes its lead | Takes `name`, `interval_cents` and `start_cents`. Leave the start out to have it drawn. Send an `Idempotency-Key` header to make a retry safe. |
+| `GET /engagements` | An auditor | Lists their engagements. |
+| `GET /engagements/:id` | The team | Shows the plan, who set it and when, and the running totals. |
+| `GET …/team` | The team | Lists the team. |
+| `PUT …/team/:name`, `DELETE …/team/:name` | The lead | Adds or removes a teammate. |
+| `POST …/entries` | The team | Takes up to 1,000 `entries`, each with a `reference`, `amount_cents` and an optional `description`. Returns each one's `place`. It's always safe to send again. |
+| `GET …/entries`, `GET …/selection` | The team | Lists all entries, or the selected ones, in the order they were placed. |
+| `GET …/selection.csv` | The team | Downloads the selection. |
+| `GET /healthz` | Anyone | Says that the server is up. |
+
+A place covers the cents from `cents_before` + 1 to `cents_before` + `amount_cents`. Its `points` are an interval apart, from `first_point` to `last_point`. Lists of engagements and entries come in pages: pass a page's `next` as `?after=`, and optionally a `limit`.
+
+## What's proved, and what's tested
+**Proved,** for each entry as it arrives, given the engagement's plan and totals and any entry that already has its reference (src/sampling.stet and src/ledger.stet):
+- A new entry whose amount is at least the interval is selected.
+- It holds exactly as many points as there are numbers start + k·interval in its stretch, and is selected just when it holds one. Its first and last points are the right ones.
+- It begins at the cent after the running total, which then grows by exactly its amount. Placing it fails only if the total would overflow.
+- Its place depends only on the plan, the totals before it and its amount.
+- An entry that already has a place is neither changed nor counted again.
+
+**Checked as it runs:** the start is from 1 to the interval. The database also refuses a changed plan, a changed or deleted entry, a reference or position that's used twice, and an entry that doesn't begin where the last one ended.
+
+**Only tested:** locking, loading and saving those rows, and so that the rules hold across servers, crashes and retries. That's tested with simulated faults, and with three real servers of which one is killed. Signing in, keeping teams apart, drawing the start, the lists and the download are also only tested.
