@@ -94,12 +94,7 @@ proof fn division_counts_points(plan: Plan, before: Int, end: Int) {
   claim points_between(plan, before, end)
     == points_by_division(plan, end) - points_by_division(plan, before)
 
-  if before < end {
-    division_counts_points(plan, before, end - 1)
-    prove points_by_division(plan, end)
-      == points_by_division(plan, end - 1) + Int(is_point(plan, end))
-    prove range_list(before + 1, end + 1) == range_list(before + 1, end) + [end]
-  }
+  if before < end { division_counts_points(plan, before, end - 1) }
 }
 
 // Returns how many sampling points there are from cent 1 to `end`.
