@@ -1,6 +1,7 @@
 // Monetary-unit sampling for auditors. Any number of copies of this server can share one database.
 // NOTES.md lists the rules that must always hold.
 
+import backoff
 import cores
 import settings
 import system
@@ -38,6 +39,16 @@ fn add_routes(edit router: http.Router<Text>) {
   router.health("/healthz", () => true)
 }
 
+// This asks the database at every start, and a dropped connection mustn't stop a restart. It's safe
+// to repeat, since a name is only ever added once.
+fn add_first_admin() {
+  backoff.retry(
+    () => members.add_admin_from_env("ADMIN_NAME", "ADMIN_PASSWORD", auditors.accounts, admin_role),
+    should_retry: e => e.status >= 500,
+    max_attempts: 8,
+  )
+}
+
 // HOSTS lists the names that the server answers to, and DATABASE_URL names the database.
 fn main() {
   system.private_file_modes()
@@ -54,7 +65,7 @@ fn main() {
   opened.migrate<database.Migrations>()
 
   with Db = opened, session.Sessions = session_sql.in_db() {
-    members.add_admin_from_env("ADMIN_NAME", "ADMIN_PASSWORD", auditors.accounts, admin_role)
+    add_first_admin()
     cores.each(config.core_count(port), _ => {
       http.serve(
         host,

@@ -425,6 +425,21 @@ test "whatever fails, a place that was given stays, and a retry counts each entr
   })
 }
 
+// The power fails, and then every connection is reset while the server checks for its first admin.
+test "a restart survives losing its database connection" {
+  with_server(() => {
+    admin = log_in("admin")
+    path = new_engagement(admin, 100, 30)
+    _ = simulate(
+      replay: "random_fault(step, 1), random_fault(step, 2), random_fault(step, 3), order(4137370816), dice(33123553694)",
+      () => tasks.map_index(2, i => send(admin, path, ledger_lines[2 * i..2 * i + 4])),
+    )
+
+    expect send(admin, path, ledger_lines).status() == 200
+    expect_sound(admin, path, 100, 30, ledger_lines)
+  })
+}
+
 // ## The database's own rules
 
 fn is_refused(statement: sql.Statement) -> Bool {
