@@ -87,5 +87,54 @@ pub Migrations is db.Schema {
           where engagement_id = new.engagement_id and position = new.position - 1)
         """,
     ),
+
+    // The next three make the totals the sums of the entries, without adding those up at each
+    // commit. Entries have no gaps, so the last one settles all but selected_count.
+    db_rules.always(
+      "totals_end_at_the_last_entry",
+      "engagement",
+      """
+        point_count = div(total_cents::numeric + interval_cents - start_cents, interval_cents)
+          and coalesce(
+            (select position = engagement.entry_count
+                and cents_before + amount_cents = engagement.total_cents
+              from entry where engagement_id = engagement.id order by position desc limit 1),
+            entry_count = 0 and total_cents = 0)
+        """,
+    ),
+    db_rules.on_insert(
+      "totals_start_at_zero",
+      "engagement",
+      "new.entry_count = 0 and new.selected_count = 0",
+    ),
+
+    // Each entry is taken into the totals by exactly one update, which checks its points. A rule on
+    // each entry would be simpler, but would run a query for each, and slow a batch by half.
+    // div(cent + interval - start, interval) points lie at or before a cent.
+    db_rules.on_update(
+      "new_entries_hold_their_points",
+      "engagement",
+      """
+        new.entry_count >= old.entry_count and (
+          select count(*) filter (where selected) = new.selected_count - old.selected_count
+            and count(*) = count(*) filter (where
+              points
+                = div(cents_before::numeric + amount_cents + new.interval_cents - new.start_cents,
+                    new.interval_cents)
+                  - div(cents_before::numeric + new.interval_cents - new.start_cents,
+                    new.interval_cents)
+              and selected = (points > 0)
+              and first_point is not distinct from case when selected then
+                new.start_cents + new.interval_cents
+                  * div(cents_before::numeric + new.interval_cents - new.start_cents,
+                    new.interval_cents)
+                end
+              and last_point is not distinct from
+                first_point + (points - 1)::numeric * new.interval_cents)
+          from entry
+          where engagement_id = new.id
+            and position > old.entry_count and position <= new.entry_count)
+        """,
+    ),
   ]
 }

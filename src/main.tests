@@ -6,7 +6,7 @@ import sql
 import tasks
 import server/access_test { Customer }
 import server/db { Schema }
-import server/scenarios { Reply, TestClient, anonymous, as_user }
+import server/scenarios { Reply, TestClient, anonymous, as_user, becomes_true, run_command, start }
 import server/test_db
 
 with scenarios
@@ -14,8 +14,9 @@ with scenarios
 // The test database accepts any client, so its password is empty.
 with Keys, KeyChecks = FakeKeys.with_keys([("DATABASE_URL", "".bytes)])
 
+const admin_settings: [Str; 2] = ["ADMIN_NAME=admin", "ADMIN_PASSWORD=the password of admin"]
+
 fn with_server(scene: fn()) {
-  admin_settings: [Str; 2] = ["ADMIN_NAME=admin", "ADMIN_PASSWORD=the password of admin"]
   test_db.run(main, database.Migrations.steps, settings: admin_settings, scene)
 }
 
@@ -450,11 +451,35 @@ fn is_refused(statement: sql.Statement) -> Bool {
   false
 }
 
-fn add_by_hand(position: Int, cents_before: Int) -> sql.Statement {
+// An entry as another program might save it.
+data ByHand {
+  position: Int,
+  cents_before: Int,
+  amount_cents: Int = 0,
+  selected: Bool = false,
+  points: Int = 0,
+  first_point: Int? = none,
+  last_point: Int? = none,
+}
+
+data Miscount { entries: Int = 0, cents: Int = 0, selected: Int = 0, points: Int = 0 }
+
+// Saves the entry and adds it to the totals, which `miscount` then puts out.
+fn add_by_hand(entry: ByHand, miscount: Miscount = Miscount {}) -> sql.Statement {
+  reference: Text = "by hand {entry.position}"
   """
+    with counted as (
+      update engagement set entry_count = entry_count + {1 + miscount.entries},
+        total_cents = total_cents + {entry.amount_cents + miscount.cents},
+        selected_count = selected_count + {Int(entry.selected) + miscount.selected},
+        point_count = point_count + {entry.points + miscount.points}
+      returning id, set_by)
     insert into entry (engagement_id, reference, description, position, cents_before, amount_cents,
-      selected, points, added_by)
-    select id, 'by hand', '', {position}, {cents_before}, 0, false, 0, set_by from engagement
+      selected, points, first_point, last_point, added_by)
+    select id, {reference}, '', {entry.position}, {entry.cents_before},
+      {entry.amount_cents}, {entry.selected}, {entry.points}, {entry.first_point},
+      {entry.last_point}, set_by
+    from counted
     """
 }
 
@@ -475,10 +500,178 @@ test "the database refuses to change a plan or an entry, or to leave a gap" {
     expect is_refused("update entry set selected = false")
     expect is_refused("delete from entry where position = 2")
     for (position, cents_before) in [(2, 40), (3, 44), (3, 46), (4, 45), (0, 0)] {
-      expect is_refused(add_by_hand(position, cents_before))
+      expect is_refused(add_by_hand(ByHand { position, cents_before }))
     }
 
-    expect not is_refused(add_by_hand(3, 45))
+    expect not is_refused(add_by_hand(ByHand { position: 3, cents_before: 45 }))
+  })
+}
+
+test "the database refuses an entry that doesn't hold exactly the points in its stretch" {
+  with_server(() => {
+    ann = new_auditor("ann")
+    path = new_engagement(ann, 100, 30)
+    _ = send(ann, path, [("a", 30)])
+
+    // It starts just after a point, and ends on one.
+    unselected = ByHand { position: 2, cents_before: 30, amount_cents: 500 }
+    large = ByHand { ..unselected, selected: true, points: 5, first_point: 130, last_point: 530 }
+    for wrong in [
+      unselected,
+      ByHand { ..unselected, points: 5 },
+      ByHand { ..large, selected: false },
+      ByHand { ..large, points: 4, last_point: 430 },
+      ByHand { ..large, points: 6, first_point: 30 },
+      ByHand { ..large, first_point: 131, last_point: 531 },
+      ByHand { ..large, first_point: none, last_point: none },
+      ByHand { ..large, last_point: 430 },
+      ByHand { ..large, last_point: none },
+    ] {
+      expect is_refused(add_by_hand(wrong))
+    }
+
+    expect not is_refused(add_by_hand(large))
+
+    // It ends just before the next point.
+    small = ByHand { position: 3, cents_before: 530, amount_cents: 99 }
+    for wrong in [
+      ByHand { ..small, selected: true },
+      ByHand { ..small, selected: true, first_point: 630, last_point: 530 },
+      ByHand { ..small, selected: true, points: 1, first_point: 630, last_point: 630 },
+      ByHand { ..small, first_point: 630 },
+      ByHand { ..small, last_point: 530 },
+    ] {
+      expect is_refused(add_by_hand(wrong))
+    }
+
+    expect not is_refused(add_by_hand(small))
+    expect send(ann, path, [("b", 1)]).int_at("entries.0.place.first_point") == 630
+  })
+}
+
+test "the database accepts the points of the largest intervals and amounts" {
+  with_server(() => {
+    (ann, most) = (new_auditor("ann"), Int.max_value())
+    for (interval, start, points) in [
+      (most, 1, 1),
+      (most, most, 1),
+      (most - 1, 1, 2),
+      (1, 1, most),
+    ] {
+      path = new_engagement(ann, interval, start)
+      expect send(ann, path, [("a", 0), ("b", most), ("c", 0)]).status() == 200
+      expect totals(ann, path) == [3, most, 1, points]
+    }
+  })
+}
+
+test "the database refuses totals that aren't the sums of the entries" {
+  with_server(() => {
+    ann = new_auditor("ann")
+    path = new_engagement(ann, 100, 30)
+    expect is_refused("update engagement set total_cents = 1")
+    _ = send(ann, path, [("a", 40), ("b", 5)])
+
+    expect is_refused("update engagement set entry_count = 0")
+    expect is_refused("""
+      update engagement set entry_count = 0, total_cents = 0, selected_count = 0, point_count = 0
+      """)
+    for by in [-1, 1] {
+      expect is_refused("update engagement set entry_count = entry_count + {by}")
+      expect is_refused("update engagement set total_cents = total_cents + {by}")
+      expect is_refused("update engagement set selected_count = selected_count + {by}")
+      expect is_refused("update engagement set point_count = point_count + {by}")
+    }
+
+    // Going back and then forward again would count the first entry twice.
+    expect is_refused("""
+      do $$ begin
+        update engagement set entry_count = 0;
+        update engagement set entry_count = 2, selected_count = 2;
+      end $$
+      """)
+
+    // An entry that the totals left out would take the place that the next one is given.
+    expect is_refused("""
+      insert into entry (engagement_id, reference, description, position, cents_before,
+        amount_cents, selected, points, added_by)
+      select id, 'uncounted', '', 3, 45, 0, false, 0, set_by from engagement
+      """)
+
+    next = ByHand {
+      position: 3,
+      cents_before: 45,
+      amount_cents: 100,
+      selected: true,
+      points: 1,
+      first_point: 130,
+      last_point: 130,
+    }
+
+    for by in [-1, 1] {
+      expect is_refused(add_by_hand(next, Miscount { entries: by }))
+      expect is_refused(add_by_hand(next, Miscount { cents: by }))
+      expect is_refused(add_by_hand(next, Miscount { selected: by }))
+      expect is_refused(add_by_hand(next, Miscount { points: by }))
+    }
+
+    expect not is_refused(add_by_hand(next))
+    expect send(ann, path, [("c", 5)]).int_at("entries.0.place.position") == 4
+    expect totals(ann, path) == [4, 150, 2, 2]
+  })
+}
+
+fn create_by_hand(totals: Miscount) -> sql.Statement {
+  """
+    insert into engagement (id, name, interval_cents, start_cents, start_was_drawn, set_by,
+      entry_count, total_cents, selected_count, point_count)
+    select 'by hand', '', 100, 30, false, id,
+      {totals.entries}, {totals.cents}, {totals.selected}, {totals.points}
+    from st_member
+    """
+}
+
+test "the database refuses a new engagement whose totals aren't zero" {
+  with_server(() => {
+    expect is_refused(create_by_hand(Miscount { entries: 1 }))
+    expect is_refused(create_by_hand(Miscount { cents: 1 }))
+    expect is_refused(create_by_hand(Miscount { selected: 1 }))
+    expect is_refused(create_by_hand(Miscount { points: 1 }))
+    expect not is_refused(create_by_hand(Miscount {}))
+  })
+}
+
+// Runs the scene on a database from before the totals were checked. It has an engagement with one
+// entry of 500 cents, and whatever `damage` then did. The server hasn't started yet.
+fn with_old_database(damage: Sql, scene: fn()) {
+  steps = database.Migrations.steps[..15]
+  rows: Sql = """
+    insert into st_member (id, name, login_name, stamp) values ('m1', 'ann', 'ann', '');
+    insert into engagement values ('e1', 'Payables', 100, 30, false, 'm1', now(), 1, 500, 1, 5);
+    insert into entry values ('e1', 'a', '', 1, 0, 500, true, 5, 30, 430, 'm1', now())
+    """
+  test_db.run(
+    main,
+    steps,
+    autostart: false,
+    settings: admin_settings,
+    inserts: [rows, damage],
+    scene,
+  )
+}
+
+test "an upgrade accepts sound rows, and guards them from then on" {
+  with_old_database("select 1", () => {
+    start([])
+    expect becomes_true(30s, () => anonymous().get("/healthz").end is :status(200))
+    expect is_refused("update engagement set entry_count = 0")
+  })
+}
+
+test "an upgrade stops at totals that are already wrong" {
+  with_old_database("update engagement set entry_count = 0", () => {
+    upgrade = run_command("")
+    expect upgrade.exit_code == 2 and upgrade.stderr.contains("totals_end_at_the_last_entry")
   })
 }
 
