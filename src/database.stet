@@ -136,5 +136,28 @@ pub Migrations is db.Schema {
             and position > old.entry_count and position <= new.entry_count)
         """,
     ),
+
+    // These two refuse all that entry_follows_the_last did, with one query for a whole batch.
+    db.step(
+      "position_is_positive",
+      "alter table entry add constraint position_is_positive check (position >= 1) not valid",
+    ),
+    db_rules.on_update(
+      "new_entries_follow_the_total",
+      "engagement",
+      """
+        (old.entry_count > 0 or old.total_cents = 0) and (
+          select count(*) = new.entry_count - old.entry_count
+            and count(*) = count(*) filter (where added.last_cent = added.running_total)
+            and new.total_cents = coalesce(max(added.running_total), old.total_cents)
+          from (
+            select cents_before + amount_cents as last_cent,
+              old.total_cents + sum(amount_cents) over (order by position) as running_total
+            from entry
+            where engagement_id = new.id
+              and position > old.entry_count and position <= new.entry_count) added)
+        """,
+    ),
+    db_rules.drop("entry_follows_the_last"),
   ]
 }

@@ -507,6 +507,46 @@ test "the database refuses to change a plan or an entry, or to leave a gap" {
   })
 }
 
+// Saves entries of one cent in one commit, and ends the totals at the last of them.
+fn add_cents_by_hand(positions: [Int], cents_before: [Int]) -> sql.Statement {
+  """
+    with added as (
+      insert into entry (engagement_id, reference, description, position, cents_before,
+        amount_cents, selected, points, added_by)
+      select id, position, '', position, cents_before, 1, false, 0, set_by
+      from engagement, unnest({positions}::bigint[], {cents_before}::bigint[]) cent (position, cents_before)
+      returning *)
+    update engagement set (entry_count, total_cents)
+      = (select position, cents_before + 1 from added order by position desc limit 1)
+    """
+}
+
+test "the database refuses a gap or an overlap anywhere in a batch" {
+  with_server(() => {
+    ann = new_auditor("ann")
+    _ = send(ann, new_engagement(ann, 100, 30), [("a", 5)])
+
+    expect is_refused(add_cents_by_hand([2, 4, 5], [5, 6, 7]))
+    expect is_refused(add_cents_by_hand([3, 4, 5], [5, 6, 7]))
+    for wrong in [[6, 7, 8], [4, 6, 7], [5, 5, 7], [5, 7, 7], [6, 5, 7], [5, 6, 8]] {
+      expect is_refused(add_cents_by_hand([2, 3, 4], wrong))
+    }
+
+    // Moving the total first doesn't hide the gap.
+    expect is_refused("""
+      do $$ begin
+        update engagement set total_cents = 6;
+        insert into entry (engagement_id, reference, description, position, cents_before,
+          amount_cents, selected, points, added_by)
+        select id, 'b', '', 2, 6, 1, false, 0, set_by from engagement;
+        update engagement set entry_count = 2, total_cents = 7;
+      end $$
+      """)
+
+    expect not is_refused(add_cents_by_hand([2, 3, 4], [5, 6, 7]))
+  })
+}
+
 test "the database refuses an entry that doesn't hold exactly the points in its stretch" {
   with_server(() => {
     ann = new_auditor("ann")
@@ -592,11 +632,13 @@ test "the database refuses totals that aren't the sums of the entries" {
       """)
 
     // An entry that the totals left out would take the place that the next one is given.
-    expect is_refused("""
-      insert into entry (engagement_id, reference, description, position, cents_before,
-        amount_cents, selected, points, added_by)
-      select id, 'uncounted', '', 3, 45, 0, false, 0, set_by from engagement
-      """)
+    for (position, cents_before) in [(3, 45), (4, 45), (0, 0), (-1, 0)] {
+      expect is_refused("""
+        insert into entry (engagement_id, reference, description, position, cents_before,
+          amount_cents, selected, points, added_by)
+        select id, 'uncounted', '', {position}, {cents_before}, 0, false, 0, set_by from engagement
+        """)
+    }
 
     next = ByHand {
       position: 3,
@@ -637,6 +679,20 @@ test "the database refuses a new engagement whose totals aren't zero" {
     expect is_refused(create_by_hand(Miscount { cents: 1 }))
     expect is_refused(create_by_hand(Miscount { selected: 1 }))
     expect is_refused(create_by_hand(Miscount { points: 1 }))
+
+    // Its first entry would begin at cent 6.
+    expect is_refused("""
+      do $$ begin
+        insert into engagement (id, name, interval_cents, start_cents, start_was_drawn, set_by,
+          total_cents)
+        select 'by hand', '', 100, 30, false, id, 5 from st_member;
+        insert into entry (engagement_id, reference, description, position, cents_before,
+          amount_cents, selected, points, added_by)
+        select id, 'a', '', 1, 5, 1, false, 0, set_by from engagement;
+        update engagement set entry_count = 1, total_cents = 6;
+      end $$
+      """)
+
     expect not is_refused(create_by_hand(Miscount {}))
   })
 }
