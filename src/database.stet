@@ -159,5 +159,9 @@ pub Migrations is db.Schema {
         """,
     ),
     db_rules.drop("entry_follows_the_last"),
+
+    // Otherwise a plan could be changed by putting another row in its engagement's place.
+    db_rules.on_delete("engagement_is_kept", "engagement", "false"),
+    db_rules.on_update("engagement_keeps_its_id", "engagement", "new.id = old.id"),
   ]
 }

@@ -443,9 +443,17 @@ test "a restart survives losing its database connection" {
 
 // ## The database's own rules
 
+fn run_by_hand(statement: sql.Statement) {
+  with db.Pool = db.new_pool(), db.Db = test_db.of_scene() { _ = db.execute(statement) }
+}
+
+// Only a rule or a constraint counts, so a slip in the test's own SQL can't pass for a refusal.
 fn is_refused(statement: sql.Statement) -> Bool {
-  with db.Pool = db.new_pool(), db.Db = test_db.of_scene() {
-    _ = db.execute(statement) catch _ { return true }
+  run_by_hand(statement) catch e {
+    reason = "{e}"
+    expect reason.starts_with("it broke the rule")
+      or reason is "a value is invalid" | "it already exists"
+    return true
   }
 
   false
@@ -504,6 +512,15 @@ test "the database refuses to change a plan or an entry, or to leave a gap" {
     }
 
     expect not is_refused(add_by_hand(ByHand { position: 3, cents_before: 45 }))
+  })
+}
+
+test "the database refuses to swap an engagement for one with another plan" {
+  with_server(() => {
+    _ = new_engagement(new_auditor("ann"), 100, 30)
+    expect is_refused("delete from engagement")
+    expect is_refused("update engagement set id = 'set aside'")
+    expect run_by_hand("truncate engagement cascade") fails _
   })
 }
 
