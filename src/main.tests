@@ -6,7 +6,9 @@ import sql
 import tasks
 import server/access_test { Customer }
 import server/db { Schema }
-import server/scenarios { Reply, TestClient, anonymous, as_user, becomes_true, run_command, start }
+import server/scenarios {
+  Reply, TestClient, anonymous, as_user, becomes_true, run_command, set_peer, start, wait,
+}
 import server/test_db
 
 with scenarios
@@ -341,6 +343,78 @@ test "a download of several batches has every selected entry once" {
     // The points are 1, 4, 7 and so on, which miss every third entry.
     expected = List.filled_by(800, i => i + 1).filter(n => n % 3 != 0).map(n => "{n}")
     expect rows_in(ann.get("{path}/selection.csv"))[1..].map(cells => copy cells[0]) == expected
+  })
+}
+
+// Fills an engagement so that its download takes two batches, and the first is more than a
+// connection holds. Every entry is selected.
+fn new_long_selection(lead: TestClient) -> Text {
+  path = new_engagement(lead, 100, 30)
+  description = "x".repeat(400)
+  entries = List.filled_by(510, i => Sent { reference: "e{i}", amount_cents: 100, description })
+  expect send_entries(lead, path, entries).status() == 200
+  path
+}
+
+// Starts a download, stops reading it while `meanwhile` runs, and then reads the rest.
+fn download_slowly(name: Str, path: Str, meanwhile: fn()) -> Reply {
+  token = try_log_in(name, password_of(name)).text_at("token")
+  request =
+    "GET {path}/selection.csv HTTP/1.1\r\nHost: 127.0.0.1\r\nAuthorization: Bearer {token}\r\n\r\n"
+  _ = scenarios.write("download", request, 0s)
+  wait(1s)
+  meanwhile()
+  [reply] = scenarios.write("download", "", 60s) else panic("one request gets one reply")
+  copy reply
+}
+
+test "a download leaves out entries that are placed after it began" {
+  with_server(() => {
+    ann = new_auditor("ann")
+    path = new_long_selection(ann)
+    before = ann.get("{path}/selection.csv")
+    download = download_slowly("ann", path, () => {
+      expect send(ann, path, [("late", 100)]).status() == 200
+    })
+
+    expect download.header("content-disposition").contains("selection-of-510-entries.csv")
+    expect rows_in(download) == rows_in(before)
+    expect rows_in(ann.get("{path}/selection.csv")).size == rows_in(before).size + 1
+  })
+}
+
+test "a download is cut off if its auditor leaves the team" {
+  with_server(() => {
+    ann = new_auditor("ann")
+    path = new_long_selection(ann)
+    _ = new_teammate(ann, path, "bo")
+    download =
+      download_slowly("bo", path, () => { expect ann.delete("{path}/team/bo").status() == 204 })
+
+    expect download.end is :truncated and not download.body.contains("e500")
+  })
+}
+
+test "a download is cut off if the database goes away" {
+  with_server(() => {
+    path = new_long_selection(new_auditor("ann"))
+    download = download_slowly("ann", path, () => set_peer("sql", :down))
+    expect download.end is :truncated
+  })
+}
+
+test "a download fails if it doesn't have as many entries as were selected" {
+  with_server(() => {
+    ann = new_auditor("ann")
+    path = new_engagement(ann, 100, 30)
+    _ = send(ann, path, [("a", 100), ("b", 100)])
+
+    // The tables' owner can turn their rules off.
+    run_by_hand("alter table engagement disable trigger user")
+    for count in [0, 1] {
+      run_by_hand("update engagement set entry_count = {count}")
+      expect ann.get("{path}/selection.csv").status() == 500
+    }
   })
 }
 

@@ -1,5 +1,6 @@
 // The routes that report an engagement's entries and its selection, in the order they were placed.
 import csv
+import error
 import json { Json }
 import sql { Row }
 import tasks
@@ -91,7 +92,7 @@ fn download_selection(caller: Teammate, edit out: http.Stream) {
 
   out.send_with(head, to => {
     // As a :codes column, a reference such as 007 or MAR12 isn't taken for a number or a date.
-    var sheet = csv.Writer.for_people(',', [:general, :codes]), last_position = 0
+    var sheet = csv.Writer.for_people(',', [:general, :codes]), last_position = 0, rows = 0
     sheet.write_header<SheetRow>()
     to.add("\u{feff}{sheet.take_text()}")  // Excel needs this mark to read UTF-8.
 
@@ -99,6 +100,7 @@ fn download_selection(caller: Teammate, edit out: http.Stream) {
       batch = selected_between(caller, last_position, count)
       last = batch.last() else break
       last_position = last.place.position
+      rows += batch.size
       for entry in batch {
         sheet.write_record(entry.to_sheet_row(sample.plan.interval_cents)) catch _ {
           panic("a row has the header's columns")
@@ -106,6 +108,11 @@ fn download_selection(caller: Teammate, edit out: http.Stream) {
       }
 
       to.add(sheet.take_text())
+    }
+
+    // Nobody could tell from the sheet that rows were missing, so cut the response off.
+    if rows != sample.totals.selected_count {
+      fail error.new(500, "the selected entries don't match the engagement's totals")
     }
   })
 }
