@@ -46,19 +46,53 @@ data NewEngagement is Json {
   start_cents: PositiveCents?,
 }
 
+// An engagement as it's first saved. The database fills in the time, and totals of zero.
+data NewRow is Row { name: Text, plan: Plan, start_was_drawn: Bool, set_by: Text }
+
 fn create(caller: SignedIn<Text>, edit tx: Tx, new: NewEngagement) -> Created<Engagement> {
-  start = new.start_cents else Random.below(new.interval_cents) + 1
-  if start > new.interval_cents {
+  // What's saved is the plan that was chosen, and a true record of who set it and how.
+  claim before save(_, _, saved) {
+    last choose_plan(asked) returned plan
+      and asked == new
+      and saved.plan == plan
+      and saved.start_was_drawn == (new.start_cents is none)
+      and saved.set_by == caller.id
+  }
+
+  claim choose_plan.calls.size <= 1
+  claim if succeeds { save.calls.size == 1 }
+
+  plan = choose_plan(new)
+  lead = access.new_team(edit tx, caller)
+  start_was_drawn = new.start_cents is none
+  save(edit tx, lead, NewRow { name: new.name, plan, start_was_drawn, set_by: lead.id })
+  Created(show(lead, edit tx))
+}
+
+fn choose_plan(new: NewEngagement) -> Plan {
+  claim fails == (new.start_cents is some(given) and given > new.interval_cents)
+  claim if succeeds { result.interval_cents == new.interval_cents }
+  claim if succeeds and new.start_cents is some(given) { result.start_cents == given }
+
+  // The sample is only fair if every start is as likely. There's one draw, with as many outcomes as
+  // there are starts, and each outcome gives another start.
+  claim if succeeds and new.start_cents is none {
+    Random.below.calls.size == 1
+      and last Random.below(outcomes) returned drawn
+      and outcomes == new.interval_cents
+      and result.start_cents == drawn + 1
+  }
+
+  start_cents = new.start_cents else Random.below(new.interval_cents) + 1
+  if start_cents > new.interval_cents {
     fail error.with_field(error.bad_request("must be at most interval_cents"), "start_cents")
   }
 
-  lead = access.new_team(edit tx, caller)
-  tx.must_change("""
-    insert into {access.engagement_to_write(lead)}
-      (name, interval_cents, start_cents, start_was_drawn, set_by)
-    values ({new.name}, {new.interval_cents}, {start}, {new.start_cents is none}, {lead.id})
-    """)
-  Created(show(lead, edit tx))
+  Plan { interval_cents: new.interval_cents, start_cents }
+}
+
+fn save(edit tx: Tx, lead: Teammate, saved: NewRow) {
+  tx.insert(access.engagement_to_write(lead), saved)
 }
 
 fn list(caller: SignedIn<Text>, edit tx: Tx, paging: owned.Wanted<100>) -> Page<Engagement> {

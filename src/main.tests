@@ -152,6 +152,21 @@ test "a start that's left out is drawn from the whole interval" {
   })
 }
 
+test "drawn starts are spread evenly over a large interval" {
+  with_server(() => {
+    ann = new_auditor("ann")
+    for interval in [1_000_000, Int.max_value()] {
+      body = json.object().text("name", "Payables").int("interval_cents", interval).finish()
+      starts = List.filled_by(100, _ => ann.post("/engagements", body).int_at("plan.start_cents"))
+
+      // Each quarter should get 25, and a fair draw misses by over 15 about once in 3,000 times.
+      for quarter in 0..4 {
+        expect 10 <= starts.count(cents => (cents - 1) / interval.ceil_div(4) == quarter) <= 40
+      }
+    }
+  })
+}
+
 test "a retry under the same key doesn't draw another start" {
   with_server(() => {
     ann = new_auditor("ann").with_header("idempotency-key", "k")
