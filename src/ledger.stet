@@ -60,6 +60,9 @@ fn record(edit sample: Sample, edit entry: SavedEntry?, new: NewEntry, sender: S
   }
 
   claim if succeeds { result.is_repeat == (old entry is not none) }
+  claim if succeeds and old entry is none {
+    entry is some(saved) and saved.description == new.description and saved.added_by == sender
+  }
 
   if entry is some(saved) {
     if saved.place.amount_cents != new.amount_cents or saved.description != new.description {
@@ -77,9 +80,31 @@ fn record(edit sample: Sample, edit entry: SavedEntry?, new: NewEntry, sender: S
   Receipt { reference: new.reference, place, is_repeat: false }
 }
 
+// Whether a change that left the rows `now` kept rules 1 to 3 of NOTES.md, and saved what was sent.
+spec fn keeps_rules(was: Rows, new: NewEntry, sender: Str, now: Rows) -> Bool {
+  before = was.sample else return false
+  after = now.sample else return false
+  saved = now.entry else return false
+  if saved.place.amount_cents != new.amount_cents or saved.description != new.description {
+    return false
+  }
+
+  if was.entry is not none { return now == was }
+  after.plan == before.plan
+    and saved.added_by == sender
+    and sampling.is_next_place(before.plan, before.totals, new.amount_cents, saved.place)
+    and sampling.is_counted_once(before.totals, saved.place, after.totals)
+    and (saved.place.selected or new.amount_cents < before.plan.interval_cents)
+}
+
 // Places the entries one after another, with the engagement's running total locked until the
 // transaction ends. If any is refused, none is saved.
 pub fn add(edit tx: Tx, sender: Teammate, entries: [NewEntry]) -> List<Receipt> {
+  // The second of two would be taken for a repeat, and skipped.
+  proved require every i in 0..entries.size {
+    every j in 0..i { entries[j].reference != entries[i].reference }
+  }
+
   sample_key = db_group.owned_tables(access.engagement_to_write(sender)).key([])
   entry_keys = db_group.owned_tables(access.entries_to_write(sender))
   db_group.update_each(
@@ -91,6 +116,10 @@ pub fn add(edit tx: Tx, sender: Teammate, entries: [NewEntry]) -> List<Receipt> 
       groups.add(entry_keys.key([new.reference]), edit rows.entry, entry_table, _ => true)
     },
     (rows, new) => {
+      // What this closure leaves in `rows` is what's saved.
+      claim if succeeds { keeps_rules(old rows, new, sender.id, rows) }
+      claim if succeeds { rows.entry is some(saved) and result.place == saved.place }
+
       edit sample = rows.sample else panic("a team is created along with its engagement")
       record(edit sample, edit rows.entry, new, sender.id) catch refusal {
         fail refusal.to_error(new.reference)
