@@ -1,4 +1,6 @@
 // The one place where entries are saved and a running total moves.
+part whole_ledger
+
 import error
 import json { Json }
 import sql { Row }
