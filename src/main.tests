@@ -138,6 +138,17 @@ test "the start has to be from 1 to the interval" {
   })
 }
 
+test "an engagement's name has 1 to 200 characters" {
+  with_server(() => {
+    ann = new_auditor("ann")
+    expect try_create(ann, 100, 30, "").status() == 400
+    expect try_create(ann, 100, 30, "é".repeat(201)).status() == 400
+    for name in ["é".repeat(1), "é".repeat(200)] {
+      expect try_create(ann, 100, 30, name).text_at("name") == name
+    }
+  })
+}
+
 test "a start that's left out is drawn from the whole interval" {
   with_server(() => {
     ann = new_auditor("ann")
@@ -260,6 +271,7 @@ test "an entry that's sent again keeps its place, whoever sends it" {
     expect again.json_at("entries.0.is_repeat") == "false"
     expect again.json_at("entries.1.is_repeat") == "true"
     expect totals(ann, path) == [3, 52, 1, 1]
+    expect ann.get("{path}/entries").text_at("items.0.added_by") == "ann"
   })
 }
 
@@ -284,6 +296,67 @@ test "a batch with a bad entry saves nothing, and leaves no gap" {
 
     expect totals(ann, path) == [1, 40, 1, 1]
     expect send(ann, path, [("b", 5)]).int_at("entries.0.place.position") == 2
+  })
+}
+
+test "a full batch whose last entry is refused saves nothing" {
+  with_server(() => {
+    ann = new_auditor("ann")
+    path = new_engagement(ann, 100, 30)
+    _ = send(ann, path, [("e999", 1)])
+    entries = List.filled_by(1_000, i => Sent { reference: "e{i}", amount_cents: 2 })
+    expect send_entries(ann, path, entries).status() == 409
+    expect totals(ann, path) == [1, 1, 0, 0]
+  })
+}
+
+test "a reference has up to 200 bytes, and a description up to 1,000" {
+  with_server(() => {
+    ann = new_auditor("ann")
+    path = new_engagement(ann, 100, 30)
+
+    // Each é takes two bytes.
+    (reference, description) = ("é".repeat(100), "é".repeat(500))
+    longest = Sent { reference, amount_cents: 1, description }
+    expect send_entries(ann, path, [Sent { ..longest, reference: reference + "x" }]).status() == 400
+    expect send_entries(ann, path, [Sent { ..longest, description: description + "x" }]).status()
+      == 400
+    expect send_entries(ann, path, [longest]).status() == 200
+
+    listed = ann.get("{path}/entries")
+    expect references_in(listed) == [reference]
+    expect listed.text_at("items.0.description") == description
+  })
+}
+
+test "references that only look alike are separate entries" {
+  with_server(() => {
+    ann = new_auditor("ann")
+    references: List<Text> = [
+      "INV-1",
+      "inv-1",
+      "INV-1 ",
+      " INV-1",
+      "INV-01",
+      "INV_1",
+      "INV%",
+      "1",
+      "01",
+      "1.0",
+      "é",
+      "e\u{301}",
+      "e",
+    ]
+    entries = references.map(reference => Sent { reference, amount_cents: 5 })
+
+    for batch_size in [1, entries.size] {
+      path = new_engagement(ann, 100, 30)
+      for batch in entries.chunks(batch_size) {
+        expect send_entries(ann, path, batch).status() == 200
+      }
+
+      expect references_in(ann.get("{path}/entries")) == references
+    }
   })
 }
 
@@ -345,6 +418,19 @@ test "the download has each selected entry with its points, and no cell that wou
     expect download.header("content-disposition").contains("selection-of-3-entries.csv")
     expect rows_in(download)[1..].map(cells => cells.join("|"))
       == ["1|'007|Café, \"large\"\nto go|30|0|1|30|30|100", "3|rent|'=1+1|250|129|3|130|330|100"]
+  })
+}
+
+test "a download marks a reference that a spreadsheet would change, and the lists don't" {
+  with_server(() => {
+    ann = new_auditor("ann")
+    path = new_engagement(ann, 1, 1)
+    references: List<Text> = ["rent", "42", "MAR12", "1e5", "123456789012", "=A", "@a"]
+    _ = send_entries(ann, path, references.map(reference => Sent { reference, amount_cents: 1 }))
+
+    expect rows_in(ann.get("{path}/selection.csv"))[1..].map(cells => copy cells[1])
+      == ["rent", "42", "'MAR12", "'1e5", "'123456789012", "'=A", "'@a"]
+    expect references_in(ann.get("{path}/selection")) == references
   })
 }
 
