@@ -579,6 +579,73 @@ test "teammates who send at once get one unbroken running total" {
   })
 }
 
+test "a batch's new entries get consecutive positions while others are sending" {
+  set_time_limit(5m)
+  with_server(() => {
+    admin = log_in("admin")
+    path = new_engagement(admin, 100, 30)
+
+    // Only the first to arrive places the entry that they share.
+    batches = List.filled_by(
+      3,
+      i => ["first {i}", "shared", "second {i}", "third {i}"].map(reference => Sent {
+        reference,
+        amount_cents: 60,
+      }),
+    )
+    replies =
+      simulate(only: [], () => tasks.map_index(3, i => send_entries(admin, path, batches[i])))
+
+    for reply in replies {
+      new = [0, 1, 2, 3].filter(at => reply.json_at("entries.{at}.is_repeat") == "false")
+      positions = new.map(at => reply.int_at("entries.{at}.place.position"))
+      expect positions.size >= 3
+      expect positions == List.filled_by(positions.size, i => positions[0] + i)
+    }
+
+    expect totals(admin, path) == [10, 600, 6, 6]
+  })
+}
+
+// Holds up the commit of any new entry, since the database's rules take turns by this table.
+fn hold_commits(time: Duration) {
+  // A transaction may not sleep, so it passes the time in slow statements.
+  set_peer("sql", :slow(20ms))
+  until = Clock.monotonic() + time
+  with db.Pool = db.new_pool(), db.Db = test_db.of_scene() {
+    db.transaction(tx => {
+      _ = tx.all<Int>("select id from st_rule_turns for update")
+      while Clock.monotonic() < until { _ = tx.one<Int>("select 1") }
+    })
+  }
+}
+
+test "a removal waits for the teammate's batch, so nothing of theirs is saved afterward" {
+  with_server(() => {
+    ann = new_auditor("ann")
+    path = new_engagement(ann, 100, 30)
+    bo = new_teammate(ann, path, "bo")
+    _ = send(bo, path, [("a", 1)])
+
+    (_, sent, at_removal) = tasks.all(
+      () => hold_commits(3s),
+      () => {
+        wait(1s)
+        send(bo, path, [("b", 1)])
+      },
+      () => {
+        wait(2s)
+        expect ann.delete("{path}/team/bo").status() == 204
+        totals(ann, path)
+      },
+    )
+
+    expect sent.status() == 200 and at_removal == [2, 2, 0, 0]
+    expect send(bo, path, [("c", 1)]).status() == 404
+    expect totals(ann, path) == at_removal
+  })
+}
+
 test "whatever fails, a place that was given stays, and a retry counts each entry once" {
   set_time_limit(5m)
   with_server(() => {

@@ -120,7 +120,15 @@ def test_racing_servers():
             return send(PORTS[0], path, batch)
 
     with ThreadPoolExecutor(12) as pool:
-        receipts = [receipt for reply in pool.map(deliver, range(2 * len(batches))) for receipt in reply]
+        replies = list(pool.map(deliver, range(2 * len(batches))))
+    receipts = [receipt for reply in replies for receipt in reply]
+
+    # No other entry comes between those of a batch, and no entry is called new twice.
+    for reply in replies:
+        positions = [receipt["place"]["position"] for receipt in reply]
+        assert positions == list(range(positions[0], positions[0] + len(reply)))
+    new = [receipt["reference"] for receipt in receipts if not receipt["is_repeat"]]
+    assert len(new) == len(set(new))
 
     entries = read_entries(path)
     order = [entry["reference"] for entry in entries]
