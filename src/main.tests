@@ -7,7 +7,8 @@ import tasks
 import server/access_test { Customer }
 import server/db { Schema }
 import server/scenarios {
-  Reply, TestClient, anonymous, as_user, becomes_true, run_command, set_peer, start, wait,
+  Reply, TestClient, anonymous, as_user, becomes_true, day, move_clock, run_command, set_peer,
+  start, wait,
 }
 import server/test_db
 
@@ -76,6 +77,33 @@ test "an invitation that was lost can be replaced" {
     code = invite(admin, "ann").text_at("code")
     expect join(lost, password_of("ann")).status() == 403
     expect join(code, password_of("ann")).status() == 204
+  })
+}
+
+test "an invitation's code ends after a week" {
+  with_server(() => {
+    admin = log_in("admin")
+    (prompt, late) = (invite(admin, "ann").text_at("code"), invite(admin, "bo").text_at("code"))
+    move_clock(day * 7 - 1m)
+    expect join(prompt, password_of("ann")).status() == 204
+    move_clock(2m)
+    expect join(late, password_of("bo")).status() == 403
+    expect try_log_in("bo", password_of("bo")).status() == 401
+    _ = new_auditor("bo")
+  })
+}
+
+test "a disabled account can't be opened by an invitation, old or new" {
+  with_server(() => {
+    admin = log_in("admin")
+    _ = new_auditor("ann")
+    unused = invite(admin, "bo").text_at("code")
+    for name in ["ann", "bo"] {
+      expect admin.post("/auditors/{name}/disable", "").status() == 204
+    }
+
+    expect join(unused, password_of("bo")).status() == 403
+    for name in ["ann", "bo", "ANN", "BO"] { expect invite(admin, name).status() == 409 }
   })
 }
 
@@ -214,6 +242,16 @@ test "only the lead changes the team, and stays on it" {
 
     expect ann.delete("{path}/team/bo").status() == 204
     expect bo.get(path).status() == 404 and bo.get("/engagements").int_at("items.size") == 0
+  })
+}
+
+test "a name in a path has the case that it was invited with" {
+  with_server(() => {
+    (ann, _) = (new_auditor("ann"), new_auditor("Bo"))
+    path = new_engagement(ann, 100, 30)
+    expect ann.put("{path}/team/bo", "").status() == 404
+    expect log_in("admin").post("/auditors/bo/disable", "").status() == 404
+    expect ann.put("{path}/team/Bo", "").status() == 204
   })
 }
 
@@ -991,6 +1029,24 @@ test "an upgrade stops at totals that are already wrong" {
 }
 
 // ## Access
+
+test "a team carries on as it is when its lead is disabled" {
+  with_server(() => {
+    (ann, admin) = (new_auditor("ann"), log_in("admin"))
+    path = new_engagement(ann, 100, 30)
+    bo = new_teammate(ann, path, "bo")
+    _ = send(ann, path, [("a", 40)])
+    team = bo.get("{path}/team").body
+    expect admin.post("/auditors/ann/disable", "").status() == 204
+
+    expect ann.get(path).status() == 401 and send(ann, path, [("b", 1)]).status() == 401
+    expect send(bo, path, [("b", 100)]).int_at("entries.0.place.position") == 2
+    expect references_in(bo.get("{path}/selection")) == ["a", "b"]
+    expect bo.delete("{path}/team/ann").status() == 403
+    expect admin.put("{path}/team/admin", "").status() == 404
+    expect bo.get("{path}/team").body == team and bo.get(path).text_at("set_by") == "ann"
+  })
+}
 
 fn set_up_team(name: Str) -> Customer {
   lead = new_auditor(name)
