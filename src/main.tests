@@ -6,11 +6,13 @@ import sql
 import tasks
 import server/access_test { Customer }
 import server/db { Schema }
+import server/request_search
 import server/scenarios {
   Reply, TestClient, anonymous, as_user, becomes_true, day, move_clock, run_command, set_peer,
   start, wait,
 }
 import server/test_db
+import server/two_worlds
 
 with scenarios
 
@@ -1074,4 +1076,59 @@ test "each route keeps teams apart" {
     :shared_input("POST /join", "code"),  // It works for whoever was handed it.
     :untested("/auditors/*"),             // Only the admin can call these, as the first tests show.
   ])
+}
+
+// The access test looks for a team's own words. These also notice a count, an order or a refusal.
+test "nobody outside its team can tell that an engagement exists, not even the admin" {
+  set_time_limit(5m)
+  two_worlds.run(with_server, worlds => {
+    (ann, bo, admin) = (new_auditor("ann"), new_auditor("bo"), log_in("admin"))
+    _ = new_engagement(bo, 100, 30)
+    hidden = worlds.secretly(owner: ann, outsiders: [bo, admin, anonymous()], () => {
+      created = try_create(ann, 100, 30)
+      expect send(ann, "/engagements/{created.text_at("id")}", [("rent", 250)]).status() == 200
+      created
+    })
+
+    worlds.also_get(["/engagements?limit=1"])
+
+    // The test can't make up these two writes by itself.
+    for outsider in [bo, admin] {
+      _ = outsider.delete("/engagements/{hidden.text_at("id")}/team/ann")
+      _ = outsider.post(
+        "/password",
+        `{"password": "only a guess", "new_password": "a new password"}`,
+      )
+    }
+  })
+}
+
+test "someone who has left a team can't tell what it has added since" {
+  set_time_limit(5m)
+  two_worlds.run(with_server, worlds => {
+    ann = new_auditor("ann")
+    path = new_engagement(ann, 100, 30)
+    bo = new_teammate(ann, path, "bo")
+    _ = send(bo, path, [("tea", 40)])
+    expect ann.delete("{path}/team/bo").status() == 204
+    _ = worlds.secretly(owner: ann, outsiders: [bo], () => send(ann, path, [("rent", 250)]))
+
+    // In the team's engagement this reference would conflict, and in his own it's free.
+    _ = send(bo, path, [("rent", 1)])
+    _ = send(bo, new_engagement(bo, 100, 30), [("rent", 1)])
+  })
+}
+
+// Each seed takes seconds, so there are just two. For a longer search, make it the test's
+// parameter.
+test "no generated request breaks one of the database's rules, or gets a 500" {
+  set_time_limit(5m)
+  needs_admin: [Str; 3] = ["POST /auditors", "POST /auditors/:name/disable", "POST /join"]
+  request_search.run(
+    with_server,
+    request_search.Seed(each(1, 2)),
+    set_up_team,
+    except: needs_admin,
+    requests: 150,
+  )
 }
