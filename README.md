@@ -63,13 +63,36 @@ Bodies are JSON. Send the token from `/login` as a bearer token.
 A place covers the cents from `cents_before` + 1 to `cents_before` + `amount_cents`. Its `points` are an interval apart, from `first_point` to `last_point`. Lists of engagements and entries come in pages: pass a page's `next` as `?after=`, and optionally a `limit`.
 
 ## What's proved, and what's tested
-**Proved,** for each entry as it arrives, given the engagement's plan and totals and any entry that already has its reference (src/sampling.stet and src/ledger.stet):
+### Proved
+**For each entry as it arrives,** given the engagement's plan and totals and any entry that already has its reference (src/sampling.stet and src/ledger.stet):
 - A new entry whose amount is at least the interval is selected.
 - It holds exactly as many points as there are numbers start + k·interval in its stretch, and is selected just when it holds one. Its first and last points are the right ones.
 - It begins at the cent after the running total, which then grows by exactly its amount. Placing it fails only if the total would overflow.
 - Its place depends only on the plan, the totals before it and its amount.
-- An entry that already has a place is neither changed nor counted again.
+- An entry that already has a place is neither changed nor counted again, and no batch is placed that has a reference twice.
+- The rows that are handed back to be saved have that place and those totals, with the amount and description that were sent.
 
-**Checked as it runs:** the start is from 1 to the interval. The database also refuses a changed plan, a changed or deleted entry, a reference or position that's used twice, and an entry that doesn't begin where the last one ended.
+**For a whole ledger,** after any arrivals in any order, including repeats and refusals (src/whole_ledger.stet): the totals are the sums of the entries, no two entries share a position or a cent, each holds its points, and every entry that was accepted still has the place that it was given. This runs the real placing code on entries in memory, one at a time.
 
-**Only tested:** locking, loading and saving those rows, and so that the rules hold across servers, crashes and retries. That's tested with simulated faults, and with three real servers of which one is killed. Signing in, keeping teams apart, drawing the start, the lists and the download are also only tested.
+**For a new engagement** (src/engagements.stet): a start that's given is kept, if it's within the interval. One that's left out is drawn once, and every start from 1 to the interval is as likely, if Stet's random numbers are fair. The row that's handed over to be saved has that plan, who set it and whether it was drawn.
+
+These proofs stop at the database, and at the request and the reply. They don't cover locking, loading or saving rows, any SQL, or reading and writing JSON and CSV.
+
+### Checked as it runs
+The database refuses a commit, from this service or any other program, that would:
+- save an entry with the wrong points, first or last point, or `selected`
+- leave a gap or an overlap, or use a reference or a position twice
+- leave totals that aren't the sums of the entries
+- change or delete an entry, delete an engagement, or change a plan or the record of who set it
+- save a start that's outside the interval
+
+The tables' owner can turn these checks off. Entries from before the checks on points and totals were added aren't checked again one by one, but the upgrade stops if an engagement's count of entries, cents or points disagrees with its last entry.
+
+A download counts its rows, and fails if they aren't as many as the engagement's `selected_count`.
+
+### Only tested
+- Locking, loading and saving, and so that valid entries get in across servers, crashes and retries, and that a batch stays together. That's tested with simulated faults, and with three real servers of which one is killed.
+- That the database's checks refuse what's listed above.
+- That only a team can see an engagement or add to it, and that no reply tells an outsider that it exists. How long a reply takes isn't tested.
+- Signing in, invitations, the limits on text, and comparing references exactly.
+- What the lists and the download show, and that a download is the selection as it was when it began.
