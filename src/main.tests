@@ -996,6 +996,21 @@ test "the database refuses a new engagement whose totals aren't zero" {
   })
 }
 
+test "the database refuses a start outside the interval, and a reference that's used twice" {
+  with_server(() => {
+    for cents in [0, 101] {
+      expect is_refused("""
+        insert into engagement (id, name, interval_cents, start_cents, start_was_drawn, set_by)
+        select 'by hand', '', 100, {cents}, false, id from st_member
+        """)
+    }
+
+    ann = new_auditor("ann")
+    _ = send(ann, new_engagement(ann, 100, 30), [("by hand 2", 5)])
+    expect is_refused(add_by_hand(ByHand { position: 2, cents_before: 5 }))
+  })
+}
+
 // Runs the scene on a database from before the totals were checked. It has an engagement with one
 // entry of 500 cents, and whatever `damage` then did. The server hasn't started yet.
 fn with_old_database(damage: Sql, scene: fn()) {
