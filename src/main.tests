@@ -536,6 +536,18 @@ test "a download is cut off if its auditor leaves the team" {
   })
 }
 
+test "a download is cut off if its auditor is disabled" {
+  with_server(() => {
+    (ann, admin) = (new_auditor("ann"), log_in("admin"))
+    path = new_long_selection(ann)
+    download = download_slowly("ann", path, () => {
+      expect admin.post("/auditors/ann/disable", "").status() == 204
+    })
+
+    expect download.end is :truncated and not download.body.contains("e500")
+  })
+}
+
 test "a download is cut off if the database goes away" {
   with_server(() => {
     path = new_long_selection(new_auditor("ann"))
