@@ -497,14 +497,16 @@ fn new_long_selection(lead: TestClient) -> Text {
   path
 }
 
-// Starts a download, stops reading it while `meanwhile` runs, and then reads the rest.
-fn download_slowly(name: Str, path: Str, meanwhile: fn()) -> Reply {
-  token = try_log_in(name, password_of(name)).text_at("token")
+// Starts a download, stops reading it while `meanwhile` runs, and then reads the rest. `meanwhile`
+// is given the session that's downloading.
+fn download_slowly(name: Str, path: Str, meanwhile: fn(TestClient)) -> Reply {
+  login = try_log_in(name, password_of(name))
+  token = login.text_at("token")
   request =
     "GET {path}/selection.csv HTTP/1.1\r\nHost: 127.0.0.1\r\nAuthorization: Bearer {token}\r\n\r\n"
   _ = scenarios.write("download", request, 0s)
   wait(1s)
-  meanwhile()
+  meanwhile(as_user(name).with_login(login))
   [reply] = scenarios.write("download", "", 60s) else panic("one request gets one reply")
   copy reply
 }
@@ -514,9 +516,8 @@ test "a download leaves out entries that are placed after it began" {
     ann = new_auditor("ann")
     path = new_long_selection(ann)
     before = ann.get("{path}/selection.csv")
-    download = download_slowly("ann", path, () => {
-      expect send(ann, path, [("late", 100)]).status() == 200
-    })
+    download =
+      download_slowly("ann", path, _ => { expect send(ann, path, [("late", 100)]).status() == 200 })
 
     expect download.header("content-disposition").contains("selection-of-510-entries.csv")
     expect rows_in(download) == rows_in(before)
@@ -530,7 +531,7 @@ test "a download is cut off if its auditor leaves the team" {
     path = new_long_selection(ann)
     _ = new_teammate(ann, path, "bo")
     download =
-      download_slowly("bo", path, () => { expect ann.delete("{path}/team/bo").status() == 204 })
+      download_slowly("bo", path, _ => { expect ann.delete("{path}/team/bo").status() == 204 })
 
     expect download.end is :truncated and not download.body.contains("e500")
   })
@@ -540,7 +541,7 @@ test "a download is cut off if its auditor is disabled" {
   with_server(() => {
     (ann, admin) = (new_auditor("ann"), log_in("admin"))
     path = new_long_selection(ann)
-    download = download_slowly("ann", path, () => {
+    download = download_slowly("ann", path, _ => {
       expect admin.post("/auditors/ann/disable", "").status() == 204
     })
 
@@ -548,10 +549,50 @@ test "a download is cut off if its auditor is disabled" {
   })
 }
 
+// What can happen to an auditor or their session. Only the last two leave its access as it was.
+type Event =
+  | removed
+  | disabled
+  | signed_out
+  | new_password
+  | crowded_out
+  | signed_in_elsewhere
+  | signed_out_elsewhere
+
+test "a download goes on just when its session could begin another" {
+  with_server(() => {
+    (ann, admin, event) = (new_auditor("ann"), log_in("admin"), each(Event.all))
+    path = new_long_selection(ann)
+    elsewhere = new_teammate(ann, path, "bo")
+    var has_access = true
+    download = download_slowly("bo", path, bo => {
+      change = `{"password": "the password of bo", "new_password": "a better one for bo"}`
+      match event {
+        :removed => _ = ann.delete("{path}/team/bo")
+        :disabled => _ = admin.post("/auditors/bo/disable", "")
+        :signed_out => _ = bo.post("/logout", "")
+        :new_password => _ = elsewhere.post("/password", change)
+        :crowded_out => for _ in 0..20 { _ = log_in("bo") }
+        :signed_in_elsewhere => for _ in 0..19 { _ = log_in("bo") }
+        :signed_out_elsewhere => _ = elsewhere.post("/logout", "")
+      }
+
+      has_access = bo.get(path).status() == 200
+    })
+
+    expect has_access == (event is :signed_in_elsewhere | :signed_out_elsewhere)
+    if has_access {
+      expect rows_in(download) == rows_in(ann.get("{path}/selection.csv"))
+    } else {
+      expect download.end is :truncated and not download.body.contains("e500")
+    }
+  })
+}
+
 test "a download is cut off if the database goes away" {
   with_server(() => {
     path = new_long_selection(new_auditor("ann"))
-    download = download_slowly("ann", path, () => set_peer("sql", :down))
+    download = download_slowly("ann", path, _ => set_peer("sql", :down))
     expect download.end is :truncated
   })
 }
