@@ -99,6 +99,10 @@ fn download_selection(caller: Teammate, edit out: http.Stream) {
     loop {
       batch = selected_between(caller, last_position, count)
       last = batch.last() else break
+
+      // Each statement checks the team, but the server only checks the session every 30 s.
+      if to.still_signed_in() is not :yes { fail error.new(503, "the session wasn't confirmed") }
+
       last_position = last.place.position
       rows += batch.size
       for entry in batch {
