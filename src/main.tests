@@ -474,6 +474,17 @@ test "a download marks a reference that a spreadsheet would change, and the list
   })
 }
 
+test "a download marks a description that a spreadsheet would take for a date" {
+  with_server(() => {
+    ann = new_auditor("ann")
+    path = new_engagement(ann, 1, 1)
+    _ = send_entries(ann, path, [
+      Sent { reference: "rent", amount_cents: 1, description: "Dec 31" },
+    ])
+    expect rows_in(ann.get("{path}/selection.csv"))[1][2] == "'Dec 31"
+  })
+}
+
 test "a download of several batches has every selected entry once" {
   with_server(() => {
     ann = new_auditor("ann")
