@@ -485,6 +485,35 @@ test "a download marks a description that a spreadsheet would take for a date" {
   })
 }
 
+// Ways to write a date, a time, a number or a formula, all of which a spreadsheet would convert.
+fn convertible_texts() -> List<Text> {
+  var texts: List<Text> = ["12 pm", "9:30 AM", "10:30", "1/2", "3-4", "007", "1e5", "50%", "=1+1"]
+  for month in ["Mar", "March", "SEPT", "dec", "Okt", "août"] {
+    for gap in ["", " ", "-", "/"] {
+      texts.append(["{month}{gap}12", "{month}{gap}2026", "1{gap}{month}", "1{gap}{month}{gap}26"])
+    }
+  }
+
+  texts
+}
+
+test "no cell of a download would be converted, and its text can be read back exactly" {
+  with_server(() => {
+    ann = new_auditor("ann")
+    path = new_engagement(ann, 1, 1)
+    texts = convertible_texts()
+    entries = texts.map(text => Sent { reference: text, amount_cents: 1, description: text })
+    expect send_entries(ann, path, entries).status() == 200
+
+    rows = rows_in(ann.get("{path}/selection.csv"))
+    for i, text in texts {
+      cells = rows[i + 1]
+      for cell in cells { expect cell.starts_with("'") or not texts.has(cell) }
+      expect csv.unescape_formula(cells[1]) == text and csv.unescape_formula(cells[2]) == text
+    }
+  })
+}
+
 test "a download of several batches has every selected entry once" {
   with_server(() => {
     ann = new_auditor("ann")
