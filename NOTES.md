@@ -22,7 +22,7 @@
 - A running total can reach 2^63 − 1 cents, past which a batch gets 409 `total_too_large`. Amounts are JSON numbers, so a JavaScript client needs a BigInt parser past 2^53.
 - A download is the selection as it was when the download began, and its file name says how many entries had been placed by then.
 - A download that can't be finished gets an error status, or is cut off if it has begun. That happens if the database goes away, its auditor is removed from the team or disabled, its session ends, or its rows don't match the totals.
-- In a download, a ' comes before a reference that has a digit (unless it's a plain short number), and before any text that a spreadsheet would run or change. The JSON lists have the exact text.
+- In a download, a ' comes before a reference or a description that has a digit (unless it's a plain short number), and before any other text that a spreadsheet would run or change, even after a comma inside a cell. The JSON lists have the exact text.
 - An engagement's lead never changes and can't leave. If the lead is disabled, the team carries on as it is.
 - The admin sees only the engagements whose team they're on.
 - An invitation's code works once, within a week, and inviting the same name again replaces it. Whoever holds it, including the admin, could use it first, so a lead should add someone once they say that they're in.

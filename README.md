@@ -32,7 +32,7 @@ curl -s $api/engagements/$id/entries --oauth2-bearer "$ann" --json '{"entries": 
 curl -s $api/engagements/$id/selection.csv --oauth2-bearer "$ann"
 ```
 
-The download has one row, for INV-2, which holds the points 30000, 130000 and 230000. The ' keeps a spreadsheet from taking a reference for a number or a date.
+The download has one row, for INV-2, which holds the points 30000, 130000 and 230000. The ' keeps a spreadsheet from taking a reference or a description for a number or a date.
 
 ```csv
 position,reference,description,amount_cents,cents_before,points,first_point,last_point,interval_cents

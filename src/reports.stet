@@ -91,8 +91,8 @@ fn download_selection(caller: Teammate, edit out: http.Stream) {
   head = http.bytes(200, sheets.content_type, []).as_attachment("selection-of-{count}-entries.csv")
 
   out.send_with(head, to => {
-    // As a :codes column, a reference such as 007 or MAR12 isn't taken for a number or a date.
-    var sheet = csv.Writer.for_people(',', [:general, :codes]), last_position = 0, rows = 0
+    // In a :codes column, text such as 007 or Dec 31 isn't taken for a number or a date.
+    var sheet = csv.Writer.for_people(',', [:general, :codes, :codes]), last_position = 0, rows = 0
     sheet.write_header<SheetRow>()
     to.add("\u{feff}{sheet.take_text()}")  // Excel needs this mark to read UTF-8.
 
