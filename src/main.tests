@@ -257,6 +257,17 @@ test "a name in a path has the case that it was invited with" {
   })
 }
 
+test "an auditor who was invited again in another case can be added and disabled by that name" {
+  with_server(() => {
+    (ann, admin) = (new_auditor("ann"), log_in("admin"))
+    path = new_engagement(ann, 100, 30)
+    _ = invite(admin, "bo")
+    bo = new_auditor("Bo")
+    expect ann.put("{path}/team/Bo", "").status() == 204 and bo.get(path).status() == 200
+    expect admin.post("/auditors/Bo/disable", "").status() == 204 and bo.get(path).status() == 401
+  })
+}
+
 // ## Entries
 
 data Sent is json.Json { reference: Text, amount_cents: Int, description: Text = "" }
