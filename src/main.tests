@@ -247,13 +247,34 @@ test "only the lead changes the team, and stays on it" {
   })
 }
 
-test "a name in a path has the case that it was invited with" {
+test "a name in a path means the auditor who would sign in with it" {
+  (invited, typed) = each(
+    ("Bo", "Bo"),
+    ("Bo", "bo"),
+    ("bo", "BO"),
+    ("Bo", "Bob"),
+    ("Bo", "B_"),
+    ("Bo", "Bo "),
+    ("José", "JOSÉ"),
+    ("José", "Jose\u{301}"),
+    ("José", "Jose"),
+    ("Weiß", "WEISS"),
+    ("Ольга", "ольга"),
+    ("Bo@firm.example", "bo@FIRM.example"),
+  )
+
   with_server(() => {
-    (ann, _) = (new_auditor("ann"), new_auditor("Bo"))
-    path = new_engagement(ann, 100, 30)
-    expect ann.put("{path}/team/bo", "").status() == 404
-    expect log_in("admin").post("/auditors/bo/disable", "").status() == 404
-    expect ann.put("{path}/team/Bo", "").status() == 204
+    (ann, admin, auditor) = (new_auditor("ann"), log_in("admin"), new_auditor(invited))
+    (path, name) = (new_engagement(ann, 100, 30), typed.percent_encode())
+    is_theirs = try_log_in(typed, password_of(invited)).status() == 200
+    status = if is_theirs { 204 } else { 404 }
+
+    expect ann.put("{path}/team/{name}", "").status() == status
+    expect (auditor.get(path).status() == 200) == is_theirs
+    expect ann.delete("{path}/team/{name}").status() == status
+    expect auditor.get(path).status() == 404
+    expect admin.post("/auditors/{name}/disable", "").status() == status
+    expect (auditor.get("/engagements").status() == 401) == is_theirs
   })
 }
 
