@@ -27,4 +27,4 @@
 - The admin sees only the engagements whose team they're on.
 - An invitation's code works once, within a week, and inviting the same name again replaces it. Whoever holds it, including the admin, could use it first, so a lead should add someone once they say that they're in.
 - There's no password reset, and a disabled account stays disabled. Invite the person under a new name.
-- In a path, an auditor's name has to be spelled in the case that they were invited with.
+- Auditors' names that differ only in case, or in how an accent is typed, are one name. It's shown as it was first invited.

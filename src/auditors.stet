@@ -23,15 +23,12 @@ pub fn add_routes(edit router: http.Router<Text>) {
 
   // A code is never stored, so a retry can't be sent the same one.
   router.change("POST /auditors", invite, key: :ignored)
-  router.change("POST /auditors/:name/disable", disable)
+  router.change_after("POST /auditors/:name/disable", find_auditor, disable)
 }
 
-// Returns the id of the auditor who has exactly this name, or fails with 404.
-pub fn id_of(edit tx: Tx, name: Str) -> Text {
-  error.found(
-    tx.one<Text>("select id from {members_sql.member_names()} auditor where name = {name}")
-  )
-}
+// Returns the id of the auditor who would sign in with this name. It can't be asked inside a
+// transaction, and needn't be, since an account is never renamed or removed.
+pub fn id_of(name: Str) -> Text? { members_sql.by_name(name)?.id }
 
 data Invitation is Json { name: Text }
 
@@ -71,8 +68,9 @@ fn change_password(caller: SignedIn<Text>, request: Request, form: PasswordChang
   })
 }
 
+fn find_auditor(_: Staff<Text>, take _key: http.CallKey, name: Str) -> Text? { id_of(name) }
+
 // An account is never removed, since engagements record what its auditor did.
-fn disable(admin: Staff<Text>, edit tx: Tx, name: Str) {
-  id = id_of(edit tx, name)
-  members.disable(edit tx, id, members.as_staff(admin), accounts)
+fn disable(admin: Staff<Text>, edit tx: Tx, auditor: Text?) {
+  members.disable(edit tx, error.found(auditor), members.as_staff(admin), accounts)
 }

@@ -289,6 +289,21 @@ test "an auditor who was invited again in another case can be added and disabled
   })
 }
 
+test "an admin whose name is an email address can be added to a team" {
+  settings: [Str; 2] = [
+    "ADMIN_NAME=it@firm.example",
+    "ADMIN_PASSWORD=the password of it@firm.example",
+  ]
+  test_db.run(main, database.Migrations.steps, settings: settings, () => {
+    admin = log_in("it@firm.example")
+    _ = join(invite(admin, "ann").text_at("code"), password_of("ann"))
+    ann = log_in("ann")
+    path = new_engagement(ann, 100, 30)
+    expect ann.put("{path}/team/it@firm.example", "").status() == 204
+    expect admin.get(path).status() == 200
+  })
+}
+
 // ## Entries
 
 data Sent is json.Json { reference: Text, amount_cents: Int, description: Text = "" }

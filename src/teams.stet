@@ -11,8 +11,8 @@ import ./auditors
 
 pub fn add_routes(edit router: http.Router<Text>) {
   router.query("GET /engagements/:engagement/team", list)
-  router.change("PUT /engagements/:engagement/team/:name", add)
-  router.change("DELETE /engagements/:engagement/team/:name", remove)
+  router.change_after("PUT /engagements/:engagement/team/:name", find_auditor, add)
+  router.change_after("DELETE /engagements/:engagement/team/:name", find_auditor, remove)
 }
 
 data Auditor is Json, Row { name: Text, role: Role }
@@ -27,18 +27,20 @@ fn list(caller: Teammate, edit tx: Tx) -> Team {
   Team { items }
 }
 
-fn add(caller: Teammate, edit tx: Tx, name: Str) {
+fn find_auditor(_: Teammate, take _key: http.CallKey, name: Str) -> Text? { auditors.id_of(name) }
+
+fn add(caller: Teammate, edit tx: Tx, auditor: Text?) {
   team = access.team_to_change(caller)
-  id = auditors.id_of(edit tx, name)
+  id = error.found(auditor)
   _ = tx.execute("""
     insert into {team} (who, role) values ({id}, {Role.member})
     on conflict (tenant, who) do nothing
     """)
 }
 
-fn remove(caller: Teammate, edit tx: Tx, name: Str) {
+fn remove(caller: Teammate, edit tx: Tx, auditor: Text?) {
   team = access.team_to_change(caller)
-  id = auditors.id_of(edit tx, name)
+  id = error.found(auditor)
   if id == caller.id {
     fail error.conflict("The lead can't leave the team.", code: "is_lead")
   }
