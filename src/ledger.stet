@@ -121,6 +121,18 @@ pub fn add(edit tx: Tx, sender: Teammate, entries: [NewEntry]) -> List<Receipt> 
       // What this closure leaves in `rows` is what's saved.
       claim if succeeds { keeps_rules(old rows, new, sender.id, rows) }
       claim if succeeds { rows.entry is some(saved) and result.place == saved.place }
+      claim if succeeds {
+        result.reference == new.reference and result.is_repeat == ((old rows).entry is not none)
+      }
+
+      // It turns away no entry that could be counted.
+      claim if fails and (old rows).sample is some(before) {
+        if (old rows).entry is some(saved) {
+          saved.place.amount_cents != new.amount_cents or saved.description != new.description
+        } else {
+          before.totals.total_cents + new.amount_cents > Int.max_value()
+        }
+      }
 
       edit sample = rows.sample else panic("a team is created along with its engagement")
       record(edit sample, edit rows.entry, new, sender.id) catch refusal {
