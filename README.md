@@ -67,7 +67,7 @@ A place covers the cents from `cents_before` + 1 to `cents_before` + `amount_cen
 **For each entry as it arrives,** given the engagement's plan and totals and any entry that already has its reference (src/sampling.stet and src/ledger.stet):
 - A new entry whose amount is at least the interval is selected.
 - It holds exactly as many points as there are numbers start + k·interval in its stretch, and is selected just when it holds one. Its first and last points are the right ones.
-- It begins at the cent after the running total, which then grows by exactly its amount. Placing it fails only if the total would overflow.
+- It begins at the cent after the running total, which then grows by exactly its amount. It's refused only if the total would overflow, or its reference has another amount or description.
 - Its place depends only on the plan, the totals before it and its amount.
 - An entry that already has a place is neither changed nor counted again, and no batch is placed that has a reference twice.
 - The rows that are handed back to be saved have that place and those totals, with the amount and description that were sent.
@@ -86,7 +86,7 @@ The database refuses a commit, from this service or any other program, that woul
 - change or delete an entry, delete an engagement, or change a plan or the record of who set it
 - save a start that's outside the interval
 
-The tables' owner can turn these checks off. Entries from before the checks on points and totals were added aren't checked again one by one, but the upgrade stops if an engagement's count of entries, cents or points disagrees with its last entry.
+These checks don't cover accounts or teams, so a program that can write to the database can join a team, or rename the auditor who set a plan. The tables' owner can turn the checks off. Entries from before the checks on points and totals were added aren't checked again one by one, but the upgrade stops if an engagement's count of entries, cents or points disagrees with its last entry.
 
 A download counts its rows, and fails if they aren't as many as the engagement's `selected_count`.
 
@@ -95,4 +95,4 @@ A download counts its rows, and fails if they aren't as many as the engagement's
 - That the database's checks refuse what's listed above.
 - That only a team can see an engagement or add to it, and that no reply tells an outsider that it exists. How long a reply takes isn't tested.
 - Signing in, invitations, the limits on text, and comparing references exactly.
-- What the lists and the download show, and that a download is the selection as it was when it began.
+- What the lists and the download show, that a download is the selection as it was when it began, and that it's cut off when its auditor loses access.
