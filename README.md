@@ -1,6 +1,6 @@
 # Dollar Unit Audit Sampling
 
-An HTTP service that draws a monetary-unit sample from a ledger as its entries arrive. A lead auditor sets an engagement's interval and random start, the team streams entries in through any number of servers that share one Postgres database, and the selection is downloaded for fieldwork. NOTES.md has the rules and the open questions.
+An HTTP service that draws a monetary-unit sample from a ledger as its entries arrive. A lead auditor sets an engagement's interval and random start, the team streams entries in through any number of servers that share one Postgres database, and the selection is downloaded for fieldwork. NOTES.md has the rules.
 
 ## Running it
 It needs Postgres 14 or later. `stet build` writes the program to tmp/main. Start it with these settings:
