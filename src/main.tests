@@ -247,6 +247,45 @@ test "only the lead changes the team, and stays on it" {
   })
 }
 
+// Returns the team as a line such as "ann lead, cy member".
+fn team_of(client: TestClient, path: Str) -> Text {
+  team = client.get("{path}/team")
+  seats = List.filled_by(
+    team.int_at("items.size"),
+    i => "{team.text_at("items.{i}.name")} {team.text_at("items.{i}.role")}",
+  )
+  seats.join(", ")
+}
+
+fn is_conflict(reply: Reply, code: Str) -> Bool {
+  reply.status() == 409 and reply.text_at("code") == code
+}
+
+// Ann leads an engagement, with Cy on its team and Dee outside it.
+data Audit { admin: TestClient, ann: TestClient, cy: TestClient, dee: TestClient, path: Text }
+
+fn new_audit() -> Audit {
+  ann = new_auditor("ann")
+  path = new_engagement(ann, 100, 30)
+  cy = new_teammate(ann, path, "cy")
+  Audit { admin: log_in("admin"), ann, cy, dee: new_auditor("dee"), path }
+}
+
+test "a name that hasn't joined can't be added, so its next holder inherits no seat" {
+  with_server(() => {
+    Audit { admin, ann, cy, dee, path } = new_audit()
+    _ = invite(admin, "bo")
+    expect is_conflict(ann.put("{path}/team/bo", ""), "not_joined")
+    expect cy.put("{path}/team/bo", "").status() == 403
+    expect dee.put("{path}/team/bo", "").status() == 404
+    expect team_of(ann, path) == "ann lead, cy member"
+
+    bo = new_auditor("Bo")
+    expect bo.get(path).status() == 404
+    expect ann.put("{path}/team/Bo", "").status() == 204 and bo.get(path).status() == 200
+  })
+}
+
 test "a name in a path means the auditor who would sign in with it" {
   (invited, typed) = each(
     ("Bo", "Bo"),
@@ -1182,6 +1221,35 @@ test "an upgrade stops at totals that are already wrong" {
   with_old_database("update engagement set entry_count = 0", () => {
     upgrade = run_command("")
     expect upgrade.exit_code == 2 and upgrade.stderr.contains("totals_end_at_the_last_entry")
+  })
+}
+
+// Eve and Hal haven't joined. Flo was seated before she joined, and Gus has been disabled.
+const old_seats: Sql = """
+  insert into st_member (id, name, login_name, stamp, login, disabled) values
+    ('m1', 'ann', 'ann', '', 'password', false), ('m2', 'cy', 'cy', '', 'password', false),
+    ('m3', 'eve', 'eve', 'unset$3', 'invited', false), ('m4', 'flo', 'flo', '', 'password', false),
+    ('m5', 'gus', 'gus', '', 'password', true), ('m6', 'hal', 'hal', 'unset$6', 'invited', true);
+  insert into engagement (id, name, interval_cents, start_cents, start_was_drawn, set_by)
+  values ('tenant:1', 'Payables', 100, 30, false, 'm1'), ('tenant:2', 'Rents', 100, 30, false, 'm1');
+  insert into st_seat (tenant, who, role) values
+    ('tenant:1', 'm1', 'lead'), ('tenant:1', 'm2', 'member'), ('tenant:1', 'm3', 'member'),
+    ('tenant:1', 'm4', 'member'), ('tenant:2', 'm1', 'lead'), ('tenant:2', 'm3', 'member'),
+    ('tenant:2', 'm5', 'member'), ('tenant:2', 'm6', 'member')
+  """
+
+test "an upgrade drops the seats of those who haven't joined, and no others" {
+  steps = database.Migrations.steps[..23]
+  test_db.run(main, steps, settings: admin_settings, inserts: [old_seats], () => {
+    // A password's hash can't be made outside the scene, so Ann borrows the admin's.
+    run_by_hand("""
+      update st_member set stamp = (select stamp from st_member where name = 'admin')
+      where name = 'ann'
+      """)
+    ann = as_user("ann").with_login(try_log_in("ann", password_of("admin")))
+    expect team_of(ann, "/engagements/tenant:1") == "ann lead, cy member, flo member"
+    expect team_of(ann, "/engagements/tenant:2") == "ann lead, gus member"
+    expect new_auditor("eve").get("/engagements/tenant:1").status() == 404
   })
 }
 
