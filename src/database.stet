@@ -163,5 +163,12 @@ pub Migrations is db.Schema {
     // Otherwise a plan could be changed by putting another row in its engagement's place.
     db_rules.on_delete("engagement_is_kept", "engagement", "false"),
     db_rules.on_update("engagement_keeps_its_id", "engagement", "new.id = old.id"),
+
+    // Until someone joins, their account is only a name, which the admin can offer to anyone.
+    db_rules.on_insert(
+      "seat_is_for_someone_who_joined",
+      "st_seat",
+      "exists (select 1 from st_member where id = new.who and login <> 'invited')",
+    ),
   ]
 }

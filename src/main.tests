@@ -2,6 +2,7 @@
 import csv
 import json
 import keys { FakeKeys }
+import random
 import sql
 import tasks
 import server/access_test { Customer }
@@ -340,6 +341,87 @@ test "an admin whose name is an email address can be added to a team" {
     path = new_engagement(ann, 100, 30)
     expect ann.put("{path}/team/it@firm.example", "").status() == 204
     expect admin.get(path).status() == 200
+  })
+}
+
+// ## A model of a team
+
+// Ann, Cy and Dee begin as in new_audit, and Bo hasn't been invited.
+type Person = ann | bo | cy | dee
+
+type TeamModel {
+  lead: Person = :ann,
+  team: List<Person> = [:ann, :cy],
+  accounts: Set<Person> = Set.of([:ann, :cy, :dee]),
+  joined: Set<Person> = Set.of([:ann, :cy, :dee]),
+  disabled: Set<Person> = Set(),
+}
+
+fn TeamModel.status_for(self, reader: Person) -> Text {
+  if not @joined.has(reader) or @disabled.has(reader) { return "401" }
+  if @team.has(reader) { "200" } else { "404" }
+}
+
+fn TeamModel.add(edit self, caller: Person, added: Person) -> Text {
+  if @status_for(caller) != "200" { return @status_for(caller) }
+  if caller != @lead { return "403" }
+  if not @accounts.has(added) { return "404" }
+  if not @joined.has(added) { return "409 not_joined" }
+  @team.push_unique(added)
+  "204"
+}
+
+fn TeamModel.remove(edit self, caller: Person, removed: Person) -> Text {
+  if @status_for(caller) != "200" { return @status_for(caller) }
+  if caller != @lead { return "403" }
+  if removed == @lead { return "409 is_lead" }
+  if not @team.has(removed) { return "404" }
+  @team.retain(person => person != removed)
+  "204"
+}
+
+fn TeamModel.text(self) -> Text {
+  @team.map(person => "{person.name} {if person == @lead { "lead" } else { "member" }}").join(", ")
+}
+
+// Returns a reply's status, and a conflict's code.
+fn outcome(reply: Reply) -> Text {
+  if reply.status() == 409 { "409 {reply.text_at("code")}" } else { "{reply.status()}" }
+}
+
+// A generated list of steps is seldom long enough to get anywhere, so each seed is one long walk.
+test "whatever happens to accounts and seats, only those whom a lead chose get in" {
+  set_time_limit(5m)
+  var rng = random.new(each(0..8))
+  with_server(() => {
+    Audit { admin, ann, cy, dee, path } = new_audit()
+    var model = TeamModel {}, code = "none yet"
+    var clients = Map<Person, TestClient>.of_pairs([(:ann, ann), (:cy, cy), (:dee, dee)])
+    clients[:bo] = anonymous()
+
+    for _ in 0..60 {
+      (other, person) = (Person.all[rng.below(4)], Person.all[rng.below(4)])
+      caller = if rng.below(2) == 0 { model.lead } else { other }
+      seat = "{path}/team/{person.name}"
+      match rng.below(20) {
+        0..=2 => if not model.joined.has(:bo) and not model.disabled.has(:bo) {
+          code = invite(admin, "bo").text_at("code")
+          model.accounts.add(:bo)
+        }
+        3 => if join(code, password_of("bo")).status() == 204 {
+          clients[:bo] = log_in("bo")
+          model.joined.add(:bo)
+        }
+        4 => if admin.post("/auditors/{person.name}/disable", "").status() == 204 {
+          model.disabled.add(person)
+        }
+        5..=8 => expect outcome(clients[caller].delete(seat)) == model.remove(caller, person)
+        else => expect outcome(clients[caller].put(seat, "")) == model.add(caller, person)
+      }
+
+      expect outcome(clients[person].get(path)) == model.status_for(person)
+      if model.status_for(other) == "200" { expect team_of(clients[other], path) == model.text() }
+    }
   })
 }
 
@@ -1187,6 +1269,22 @@ test "the database refuses a start outside the interval, and a reference that's 
     ann = new_auditor("ann")
     _ = send(ann, new_engagement(ann, 100, 30), [("by hand 2", 5)])
     expect is_refused(add_by_hand(ByHand { position: 2, cents_before: 5 }))
+  })
+}
+
+fn seat_by_hand(name: Str, role: Str) -> sql.Statement {
+  """
+    insert into st_seat (tenant, who, role)
+    select engagement.id, st_member.id, {role} from engagement, st_member
+    where st_member.name = {name}
+    """
+}
+
+test "the database refuses a seat for someone who hasn't joined" {
+  with_server(() => {
+    _ = invite(new_audit().admin, "bo")
+    expect is_refused(seat_by_hand("bo", "member"))
+    expect not is_refused(seat_by_hand("dee", "member"))
   })
 }
 
