@@ -23,6 +23,7 @@
 - A download that can't be finished gets an error status, or is cut off if it has begun. That happens if the database goes away, its auditor is removed from the team or disabled, its session ends, or its rows don't match the totals.
 - In a download, a ' comes before a reference or a description that has a digit (unless it's a plain short number), and before any other text that a spreadsheet would run or change, even after a comma inside a cell. A number that's too long for a spreadsheet to hold gets one too. The JSON lists have the exact text.
 - Whoever creates an engagement is its first lead. The lead chooses the team, and can't leave it (409 `is_lead`).
+- Adding a name that's invited but hasn't joined gets 409 `not_joined`, and reserves nothing. Only the lead is told that. An upgrade drops the seats that such names hold.
 - The lead may hand over to a teammate. While the lead is disabled, any teammate may name the new one, themselves included. Otherwise a teammate gets 403, and an outsider always gets 404.
 - Naming the current lead gets 204 for any teammate and changes nothing, even if that lead is disabled. For a caller who may name a lead, any name that isn't on the team gets 409 `not_on_team`, and a disabled teammate gets 409 `is_disabled`.
 - The old lead stays as an ordinary teammate. A handover doesn't change `set_by` or `set_at`, or interrupt anyone's batch or download.

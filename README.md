@@ -54,7 +54,7 @@ Bodies are JSON. Send the token from `/login` as a bearer token.
 | `GET /engagements` | An auditor | Lists their engagements. |
 | `GET /engagements/:id` | The team | Shows the plan, who set it and when, and the running totals. |
 | `GET …/team` | The team | Lists the team. |
-| `PUT …/team/:name`, `DELETE …/team/:name` | The lead | Adds or removes a teammate. |
+| `PUT …/team/:name`, `DELETE …/team/:name` | The lead | Adds an auditor who has joined, or removes a teammate. |
 | `POST …/entries` | The team | Takes up to 1,000 `entries`, each with a `reference`, `amount_cents` and an optional `description`. Returns each one's `place`. It's always safe to send again. |
 | `GET …/entries`, `GET …/selection` | The team | Lists all entries, or the selected ones, in the order they were placed. |
 | `GET …/selection.csv` | The team | Downloads the selection. |
@@ -85,8 +85,9 @@ The database refuses a commit, from this service or any other program, that woul
 - leave totals that aren't the sums of the entries
 - change or delete an entry, delete an engagement, or change a plan or the record of who set it
 - save a start that's outside the interval
+- add a seat for someone who hasn't joined
 
-These checks don't cover accounts or teams, so a program that can write to the database can join a team, or rename the auditor who set a plan. The tables' owner can turn the checks off. Entries from before the checks on points and totals were added aren't checked again one by one, but the upgrade stops if an engagement's count of entries, cents or points disagrees with its last entry.
+These checks don't cover accounts or who is chosen for a team, so a program that can write to the database can join a team, or rename the auditor who set a plan. The tables' owner can turn the checks off. Entries from before the checks on points and totals were added aren't checked again one by one, but the upgrade stops if an engagement's count of entries, cents or points disagrees with its last entry.
 
 A download counts its rows, and fails if they aren't as many as the engagement's `selected_count`.
 

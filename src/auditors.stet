@@ -26,9 +26,9 @@ pub fn add_routes(edit router: http.Router<Text>) {
   router.change_after("POST /auditors/:name/disable", find_auditor, disable)
 }
 
-// Returns the id of the auditor who would sign in with this name. It can't be asked inside a
-// transaction, and needn't be, since an account is never renamed or removed.
-pub fn id_of(name: Str) -> Text? { members_sql.by_name(name)?.id }
+// Returns the auditor who would sign in with this name. It can't be asked inside a transaction, and
+// needn't be, since an account is never renamed or removed, and joining is never undone.
+pub fn named(name: Str) -> members.Member? { members_sql.by_name(name) }
 
 data Invitation is Json { name: Text }
 
@@ -68,7 +68,7 @@ fn change_password(caller: SignedIn<Text>, request: Request, form: PasswordChang
   })
 }
 
-fn find_auditor(_: Staff<Text>, take _key: http.CallKey, name: Str) -> Text? { id_of(name) }
+fn find_auditor(_: Staff<Text>, take _key: http.CallKey, name: Str) -> Text? { named(name)?.id }
 
 // An account is never removed, since engagements record what its auditor did.
 fn disable(admin: Staff<Text>, edit tx: Tx, auditor: Text?) {

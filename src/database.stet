@@ -170,5 +170,9 @@ pub Migrations is db.Schema {
       "st_seat",
       "exists (select 1 from st_member where id = new.who and login <> 'invited')",
     ),
+    db.step(
+      "drop_seats_of_invitees",
+      "delete from st_seat where who in (select id from st_member where login = 'invited')",
+    ),
   ]
 }

@@ -4,6 +4,7 @@ import json { Json }
 import sql { Row }
 import server/db { Tx }
 import server/http
+import server/members { Member }
 import server/members_sql
 import server/verbs { Verbs }
 import ./access { Role, Teammate }
@@ -27,20 +28,24 @@ fn list(caller: Teammate, edit tx: Tx) -> Team {
   Team { items }
 }
 
-fn find_auditor(_: Teammate, take _key: http.CallKey, name: Str) -> Text? { auditors.id_of(name) }
+fn find_auditor(_: Teammate, take _key: http.CallKey, name: Str) -> Member? { auditors.named(name) }
 
-fn add(caller: Teammate, edit tx: Tx, auditor: Text?) {
+fn add(caller: Teammate, edit tx: Tx, auditor: Member?) {
   team = access.team_to_change(caller)
-  id = error.found(auditor)
+  added = error.found(auditor)
+  if added.invited {
+    fail error.conflict("That auditor hasn't joined yet.", code: "not_joined")
+  }
+
   _ = tx.execute("""
-    insert into {team} (who, role) values ({id}, {Role.member})
+    insert into {team} (who, role) values ({added.id}, {Role.member})
     on conflict (tenant, who) do nothing
     """)
 }
 
-fn remove(caller: Teammate, edit tx: Tx, auditor: Text?) {
+fn remove(caller: Teammate, edit tx: Tx, auditor: Member?) {
   team = access.team_to_change(caller)
-  id = error.found(auditor)
+  id = error.found(auditor).id
   if id == caller.id {
     fail error.conflict("The lead can't leave the team.", code: "is_lead")
   }
