@@ -537,6 +537,27 @@ test "a reference has up to 200 bytes, and a description up to 1,000" {
   })
 }
 
+fn expect_nul_in(field: Str, reply: Reply) {
+  expect reply.status() == 400 and reply.text_at("error").contains("NUL")
+  expect reply.text_at("field") == field
+}
+
+test "a NUL is refused with the name of its field, and nothing is saved" {
+  with_server(() => {
+    ann = new_auditor("ann")
+    path = new_engagement(ann, 100, 30)
+    batch = [
+      Sent { reference: "a", amount_cents: 1 },
+      Sent { reference: "b", amount_cents: 1 },
+      Sent { reference: "c", amount_cents: 1, description: "Rent\u{0}" },
+    ]
+    expect_nul_in("entries[2].description", send_entries(ann, path, batch))
+    expect_nul_in("entries[0].reference", send(ann, path, [("a\u{0}", 1)]))
+    expect_nul_in("name", try_create(ann, 100, 30, "a\u{0}"))
+    expect totals(ann, path) == [0, 0, 0, 0] and ann.get("/engagements").int_at("items.size") == 1
+  })
+}
+
 test "references that only look alike are separate entries" {
   with_server(() => {
     ann = new_auditor("ann")
