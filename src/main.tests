@@ -558,6 +558,40 @@ test "a NUL is refused with the name of its field, and nothing is saved" {
   })
 }
 
+// Either the text was saved, and `shown` reads it back, or the reply says where its NUL is.
+fn expect_kept_or_named(text: Str, field: Str, reply: Reply, shown: fn() -> Text) {
+  if text.has(0) { expect_nul_in(field, reply) } else { expect shown() == text }
+}
+
+test "any text that's sent to be saved is kept exactly, or is refused by its field for a NUL" {
+  odd = each(
+    "\u{0}",
+    "\u{0}\u{0}",
+    "\u{1}",
+    "\u{7f}",
+    "\u{100}",
+    "\u{ffff}",
+    "\u{10ffff}",
+    `\u0000`,
+  )
+  with_server(() => {
+    ann = new_auditor("ann")
+    for at, text in ["{odd}", "{odd}é", "é{odd}é", "é{odd}"] {
+      created = try_create(ann, 100, 30, text)
+      expect_kept_or_named(text, "name", created, () => created.text_at("name"))
+
+      for field in ["reference", "description"] {
+        path = new_engagement(ann, 100, 30)
+        var batch = List.filled_by(4, i => Sent { reference: "e{i}", amount_cents: 1 })
+        if field == "reference" { batch[at].reference = text } else { batch[at].description = text }
+        expect_kept_or_named(text, "entries[{at}].{field}", send_entries(ann, path, batch), () => {
+          ann.get("{path}/entries").text_at("items.{at}.{field}")
+        })
+      }
+    }
+  })
+}
+
 test "references that only look alike are separate entries" {
   with_server(() => {
     ann = new_auditor("ann")
