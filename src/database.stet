@@ -8,6 +8,9 @@ import server/members_sql
 import server/owned
 import server/session_sql
 
+// Text that Postgres can store. Read a client's text as this, so that a refusal names its field.
+pub type StorableText = Text where not it.has(0), "can't contain a NUL character"
+
 pub type Migrations {}
 
 // At startup the server runs any of these that it hasn't run before. To change a table, add a step

@@ -10,6 +10,7 @@ import server/row
 import server/row_ids { Id }
 import server/verbs { Verbs }
 import ./access { Engagements, Teammate }
+import ./database { StorableText }
 import ./sampling { Plan, PositiveCents, Totals }
 
 pub fn add_routes(edit router: http.Router<Text>) {
@@ -38,7 +39,7 @@ fn with_names(engagements: sql.Rows<Engagements>) -> sql.Rows<Engagement> {
     """
 }
 
-type Name = Text where 1 <= it.char_count() <= 200
+type Name = StorableText where 1 <= it.char_count() <= 200
 
 data NewEngagement is Json {
   name: Name,

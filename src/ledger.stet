@@ -8,10 +8,11 @@ import server/db { Tx }
 import server/db_group
 import server/row_ids
 import ./access { Teammate }
+import ./database { StorableText }
 import ./sampling { Cents, Placement, Sample }
 
-pub type Reference = Text where 1 <= it.size <= 200
-pub type Description = Text where it.size <= 1_000
+pub type Reference = StorableText where 1 <= it.size <= 200
+pub type Description = StorableText where it.size <= 1_000
 
 // An entry as the team sends it.
 pub data NewEntry is Json {
