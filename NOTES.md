@@ -16,7 +16,7 @@
 - An entry is known by its reference, which is unique in its engagement. So the lines of one journal each need their own.
 - A batch is placed in its own order, with no other entry in between. If any of its entries is refused, none is saved.
 - An entry that's sent again with the same amount and description gets its first place, marked `is_repeat`. If either differs, the batch gets 409 `reference_taken`. A reference that's in one batch twice gets 400.
-- References are compared exactly, so INV-1 and inv-1 are two entries. A reference has 1 to 200 bytes, a description up to 1,000, and an engagement's name 1 to 200 characters. Postgres can't store the character NUL, so one in any of these gets 400, with a `field` such as `entries[2].description`.
+- References are compared exactly, so INV-1 and inv-1 are two entries. A reference has 1 to 200 bytes, a description up to 1,000, and an engagement's name 1 to 200 characters. Postgres can't store the character NUL, so one in any of these, or in a new lead's name, gets 400, with a `field` such as `entries[2].description`.
 - A wrong plan or entry can't be corrected. Start another engagement. Engagements are never closed or deleted.
 - A running total can reach 2^63 − 1 cents, past which a batch gets 409 `total_too_large`. Amounts are JSON numbers, so a JavaScript client needs a BigInt parser past 2^53.
 - A download is the selection as it was when the download began, and its file name says how many entries had been placed by then.

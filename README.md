@@ -55,12 +55,18 @@ Bodies are JSON. Send the token from `/login` as a bearer token.
 | `GET /engagements/:id` | The team | Shows the plan, who set it and when, and the running totals. |
 | `GET …/team` | The team | Lists the team. |
 | `PUT …/team/:name`, `DELETE …/team/:name` | The lead | Adds an auditor who has joined, or removes a teammate. |
+| `PUT …/lead` | The lead, or any teammate while the lead is disabled | Takes the `name` of a teammate, who becomes the lead. It's safe to send again. |
 | `POST …/entries` | The team | Takes up to 1,000 `entries`, each with a `reference`, `amount_cents` and an optional `description`. Returns each one's `place`. It's always safe to send again. |
 | `GET …/entries`, `GET …/selection` | The team | Lists all entries, or the selected ones, in the order they were placed. |
 | `GET …/selection.csv` | The team | Downloads the selection. |
 | `GET /healthz` | Anyone | Says that the server is up. |
 
 A place covers the cents from `cents_before` + 1 to `cents_before` + `amount_cents`. Its `points` are an interval apart, from `first_point` to `last_point`. Lists of engagements and entries come in pages: pass a page's `next` as `?after=`, and optionally a `limit`.
+
+## When someone leaves
+**Have a second person on every team.** An engagement whose whole team is disabled stays out of reach, even for an admin.
+
+A lead who's leaving hands over with `PUT …/lead`. If they've already gone, or have forgotten their password, an admin disables them, and any teammate then names the new lead.
 
 ## What's proved, and what's tested
 ### Proved

@@ -38,6 +38,14 @@ Entries is tables.OfTenant {
   may_cross = ["added_by"]
 }
 
+// A seat, and whether its auditor is disabled.
+pub data Standing is Row { who: Text, role: Role, is_disabled: Bool }
+
+Standing is tables.OfTenant {
+  name = "standing"
+  tenant_column = "tenant"
+}
+
 // A caller who is on the team of the engagement in the path. Anyone else gets 404.
 pub check Teammate { engagement: owned.Tenant, role: Role, pub readonly id: Text }
 
@@ -76,6 +84,17 @@ pub fn team(caller: Teammate) -> sql.Rows<Seats> { Seats.readable(caller.engagem
 
 pub fn team_to_change(caller: Teammate) -> sql.Writable<Seats> {
   if caller.role is not :lead { fail error.forbidden() }
+  Seats.writable(caller.engagement)
+}
+
+pub fn standings(caller: Teammate) -> sql.Rows<Standing> {
+  tables.any_owner_view<Standing>()  // It only joins each seat to its own auditor.
+  Standing.readable(caller.engagement)
+}
+
+// `lead` has to have been read in the same change, whose lock keeps them the lead.
+pub fn team_to_hand_over(caller: Teammate, lead: Standing) -> sql.Writable<Seats> {
+  if caller.role is not :lead and not lead.is_disabled { fail error.forbidden() }
   Seats.writable(caller.engagement)
 }
 

@@ -177,5 +177,16 @@ pub Migrations is db.Schema {
       "drop_seats_of_invitees",
       "delete from st_seat where who in (select id from st_member where login = 'invited')",
     ),
+
+    // members_sql can't be asked who is disabled inside a transaction, where a handover has to
+    // know.
+    db.step(
+      "create_standing",
+      """
+        create view standing as
+        select seat.tenant, seat.who, seat.role, auditor.disabled as is_disabled
+        from st_seat seat join st_member auditor on auditor.id = seat.who
+        """,
+    ),
   ]
 }

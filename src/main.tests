@@ -287,7 +287,7 @@ test "a name that hasn't joined can't be added, so its next holder inherits no s
   })
 }
 
-test "a name in a path means the auditor who would sign in with it" {
+test "a name in a request means the auditor who would sign in with it" {
   (invited, typed) = each(
     ("Bo", "Bo"),
     ("Bo", "bo"),
@@ -311,6 +311,8 @@ test "a name in a path means the auditor who would sign in with it" {
 
     expect ann.put("{path}/team/{name}", "").status() == status
     expect (auditor.get(path).status() == 200) == is_theirs
+    expect name_lead(ann, path, typed).status() == (if is_theirs { 204 } else { 409 })
+    expect name_lead(auditor, path, "ann").status() == status
     expect ann.delete("{path}/team/{name}").status() == status
     expect auditor.get(path).status() == 404
     expect admin.post("/auditors/{name}/disable", "").status() == status
@@ -341,6 +343,68 @@ test "an admin whose name is an email address can be added to a team" {
     path = new_engagement(ann, 100, 30)
     expect ann.put("{path}/team/it@firm.example", "").status() == 204
     expect admin.get(path).status() == 200
+  })
+}
+
+// ## A new lead
+
+fn name_lead(caller: TestClient, path: Str, name: Str) -> Reply {
+  caller.put("{path}/lead", json.object().text("name", name).finish())
+}
+
+test "a lead hands over to a teammate, and becomes an ordinary one" {
+  with_server(() => {
+    Audit { ann, cy, dee, path, .. } = new_audit()
+    (before, other) = (ann.get(path).body, new_engagement(ann, 100, 30))
+    expect ann.put("{other}/team/cy", "").status() == 204
+
+    for name in ["cy", "dee", "nobody"] { expect name_lead(cy, path, name).status() == 403 }
+    for name in ["dee", "ann"] { expect name_lead(dee, path, name).status() == 404 }
+    for name in ["dee", "nobody", "", "cy".repeat(5_000)] {
+      expect is_conflict(name_lead(ann, path, name), "not_on_team")
+    }
+
+    expect_nul_in("name", name_lead(ann, path, "cy\u{0}"))
+    expect name_lead(cy, path, "ann").status() == 204
+    expect team_of(cy, path) == "ann lead, cy member"
+
+    for _ in 0..2 { expect name_lead(ann, path, "CY").status() == 204 }
+    expect team_of(ann, path) == "ann member, cy lead" and ann.get(path).body == before
+    expect team_of(ann, other) == "ann lead, cy member"
+
+    expect name_lead(ann, path, "ann").status() == 403
+    expect ann.put("{path}/team/dee", "").status() == 403
+    expect is_conflict(cy.delete("{path}/team/cy"), "is_lead")
+    expect cy.delete("{path}/team/ann").status() == 204
+    expect cy.get(path).body == before and cy.get(path).text_at("set_by") == "ann"
+  })
+}
+
+test "a disabled teammate can't become the lead" {
+  with_server(() => {
+    Audit { admin, ann, cy, path, .. } = new_audit()
+    expect ann.put("{path}/team/dee", "").status() == 204
+    expect admin.post("/auditors/dee/disable", "").status() == 204
+    expect is_conflict(name_lead(ann, path, "dee"), "is_disabled")
+    expect name_lead(cy, path, "dee").status() == 403
+    expect team_of(ann, path) == "ann lead, cy member, dee member"
+  })
+}
+
+test "while the lead is disabled, any teammate may name the new one, but not the admin" {
+  with_server(() => {
+    Audit { admin, ann, cy, dee, path } = new_audit()
+    expect ann.put("{path}/team/dee", "").status() == 204
+    expect admin.post("/auditors/ann/disable", "").status() == 204
+    for name in ["cy", "admin", "ann"] { expect name_lead(admin, path, name).status() == 404 }
+
+    expect is_conflict(name_lead(cy, path, "admin"), "not_on_team")
+    expect name_lead(cy, path, "ann").status() == 204
+    expect team_of(cy, path) == "ann lead, cy member, dee member"
+
+    expect name_lead(cy, path, "dee").status() == 204 and name_lead(cy, path, "cy").status() == 403
+    expect is_conflict(name_lead(dee, path, "ann"), "is_disabled")
+    expect team_of(cy, path) == "ann member, cy member, dee lead"
   })
 }
 
@@ -380,6 +444,16 @@ fn TeamModel.remove(edit self, caller: Person, removed: Person) -> Text {
   "204"
 }
 
+fn TeamModel.name_lead(edit self, caller: Person, named: Person) -> Text {
+  if @status_for(caller) != "200" { return @status_for(caller) }
+  if named == @lead { return "204" }
+  if caller != @lead and not @disabled.has(@lead) { return "403" }
+  if not @team.has(named) { return "409 not_on_team" }
+  if @disabled.has(named) { return "409 is_disabled" }
+  @lead = named
+  "204"
+}
+
 fn TeamModel.text(self) -> Text {
   @team.map(person => "{person.name} {if person == @lead { "lead" } else { "member" }}").join(", ")
 }
@@ -399,11 +473,11 @@ test "whatever happens to accounts and seats, only those whom a lead chose get i
     var clients = Map<Person, TestClient>.of_pairs([(:ann, ann), (:cy, cy), (:dee, dee)])
     clients[:bo] = anonymous()
 
-    for _ in 0..60 {
+    for _ in 0..80 {
       (other, person) = (Person.all[rng.below(4)], Person.all[rng.below(4)])
       caller = if rng.below(2) == 0 { model.lead } else { other }
       seat = "{path}/team/{person.name}"
-      match rng.below(20) {
+      match rng.below(28) {
         0..=2 => if not model.joined.has(:bo) and not model.disabled.has(:bo) {
           code = invite(admin, "bo").text_at("code")
           model.accounts.add(:bo)
@@ -416,6 +490,10 @@ test "whatever happens to accounts and seats, only those whom a lead chose get i
           model.disabled.add(person)
         }
         5..=8 => expect outcome(clients[caller].delete(seat)) == model.remove(caller, person)
+        9..=16 => {
+          reply = name_lead(clients[caller], path, person.name)
+          expect outcome(reply) == model.name_lead(caller, person)
+        }
         else => expect outcome(clients[caller].put(seat, "")) == model.add(caller, person)
       }
 

@@ -1,4 +1,4 @@
-// An engagement's lead chooses its team.
+// An engagement's lead chooses its team, and who leads it next.
 import error
 import json { Json }
 import sql { Row }
@@ -7,13 +7,15 @@ import server/http
 import server/members { Member }
 import server/members_sql
 import server/verbs { Verbs }
-import ./access { Role, Teammate }
+import ./access { Role, Standing, Teammate }
 import ./auditors
+import ./database { StorableText }
 
 pub fn add_routes(edit router: http.Router<Text>) {
   router.query("GET /engagements/:engagement/team", list)
   router.change_after("PUT /engagements/:engagement/team/:name", find_auditor, add)
   router.change_after("DELETE /engagements/:engagement/team/:name", find_auditor, remove)
+  router.change_after("PUT /engagements/:engagement/lead", find_successor, hand_over)
 }
 
 data Auditor is Json, Row { name: Text, role: Role }
@@ -51,4 +53,27 @@ fn remove(caller: Teammate, edit tx: Tx, auditor: Member?) {
   }
 
   tx.must_change("delete from {team} where who = {id}")
+}
+
+data Successor is Json { name: StorableText }
+
+fn find_successor(_: Teammate, take _key: http.CallKey, successor: Successor) -> Text? {
+  auditors.named(successor.name)?.id
+}
+
+fn hand_over(caller: Teammate, edit tx: Tx, auditor: Text?) {
+  standings = tx.all<Standing>("select * from {access.standings(caller)}")
+  lead = standings.first_where(one => one.role is :lead) else panic("a team has a lead")
+  if auditor == lead.who { return }  // So a retry is safe, though the caller is no longer the lead.
+
+  team = access.team_to_hand_over(caller, lead)
+  successor = standings.first_where(one => auditor == one.who)
+    else fail error.conflict("That auditor isn't on the team.", code: "not_on_team")
+
+  if successor.is_disabled {
+    fail error.conflict("That auditor is disabled.", code: "is_disabled")
+  }
+
+  tx.must_change("update {team} set role = {Role.member} where who = {lead.who}")
+  tx.must_change("update {team} set role = {Role.lead} where who = {successor.who}")
 }
