@@ -3,6 +3,7 @@
 import error
 import json { Json }
 import sql { Row }
+import server/auth
 import server/db { Tx }
 import server/http { SignedIn }
 import server/owned
@@ -47,7 +48,12 @@ Standing is tables.OfTenant {
 }
 
 // A caller who is on the team of the engagement in the path. Anyone else gets 404.
-pub check Teammate { engagement: owned.Tenant, role: Role, pub readonly id: Text }
+pub check Teammate {
+  engagement: owned.Tenant,
+  role: Role,
+  owner: auth.Owner,
+  pub readonly id: Text,
+}
 
 data InEngagement { engagement: Text }
 
@@ -57,14 +63,14 @@ pub Teammate is verbs.Caller<Text> {
   // In a change, this also locks the engagement, so nobody's write is saved after their removal.
   fn admit(take by: SignedIn<Text>, given: InEngagement, edit tx: Tx) -> Teammate {
     (engagement, seat) = Seats.admit_in(edit tx, by.owner(), given.engagement)
-    Teammate { engagement, role: seat.role, id: by.id }
+    Teammate { engagement, role: seat.role, owner: by.owner(), id: by.id }
   }
 }
 
 // Starts a team whose lead is the caller. Add its engagement in the same transaction.
 pub fn new_team(edit tx: Tx, caller: SignedIn<Text>) -> Teammate {
   engagement = owned.create_tenant(edit tx, caller.owner(), Role.lead.name)
-  Teammate { engagement, role: :lead, id: caller.id }
+  Teammate { engagement, role: :lead, owner: caller.owner(), id: caller.id }
 }
 
 pub fn engagements_of(caller: SignedIn<Text>) -> sql.Rows<Engagements> {
@@ -104,3 +110,14 @@ pub fn entries_to_write(caller: Teammate) -> sql.Writable<Entries> {
 }
 
 pub fn entries(caller: Teammate) -> sql.Rows<Entries> { Entries.readable(caller.engagement) }
+
+// Outside a transaction, a statement on the rows above fails once the caller's role has changed.
+// These two outlast a handover, and are empty once the caller has left the team.
+pub fn engagement_in_any_role(caller: Teammate) -> sql.Rows<Engagements> {
+  Engagements.readable_in(Seats.tenants_of(caller.owner)).where("id = {caller.engagement.id}")
+}
+
+pub fn entries_in_any_role(caller: Teammate) -> sql.Rows<Entries> {
+  Entries.readable_in(Seats.tenants_of(caller.owner))
+    .where("engagement_id = {caller.engagement.id}")
+}

@@ -754,6 +754,7 @@ test "the download has each selected entry with its points, and no cell that wou
       Sent { reference: "missed", amount_cents: 99 },
       Sent { reference: "rent", amount_cents: 250, description: "=1+1" },
     ])
+    _ = send(ann, new_engagement(ann, 1, 1), [("elsewhere", 1)])
     download = ann.get("{path}/selection.csv")
     expect download.header("content-type") == "text/csv; charset=utf-8"
     expect download.header("content-disposition").contains("selection-of-3-entries.csv")
@@ -890,7 +891,7 @@ test "a download is cut off if its auditor is disabled" {
   })
 }
 
-// What can happen to an auditor or their session. Only the last two leave its access as it was.
+// What can happen to an auditor or their session. Only the last three leave its access as it was.
 type Event =
   | removed
   | disabled
@@ -899,6 +900,7 @@ type Event =
   | crowded_out
   | signed_in_elsewhere
   | signed_out_elsewhere
+  | made_lead
 
 test "a download goes on just when its session could begin another" {
   with_server(() => {
@@ -916,17 +918,30 @@ test "a download goes on just when its session could begin another" {
         :crowded_out => for _ in 0..20 { _ = log_in("bo") }
         :signed_in_elsewhere => for _ in 0..19 { _ = log_in("bo") }
         :signed_out_elsewhere => _ = elsewhere.post("/logout", "")
+        :made_lead => expect name_lead(ann, path, "bo").status() == 204
       }
 
       has_access = bo.get(path).status() == 200
     })
 
-    expect has_access == (event is :signed_in_elsewhere | :signed_out_elsewhere)
+    expect has_access == (event is :signed_in_elsewhere | :signed_out_elsewhere | :made_lead)
     if has_access {
       expect rows_in(download) == rows_in(ann.get("{path}/selection.csv"))
     } else {
       expect download.end is :truncated and not download.body.contains("e500")
     }
+  })
+}
+
+test "a lead's download goes on after they hand over" {
+  with_server(() => {
+    ann = new_auditor("ann")
+    path = new_long_selection(ann)
+    _ = new_teammate(ann, path, "bo")
+    download =
+      download_slowly("ann", path, _ => { expect name_lead(ann, path, "bo").status() == 204 })
+
+    expect rows_in(download) == rows_in(ann.get("{path}/selection.csv"))
   })
 }
 
