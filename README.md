@@ -92,6 +92,7 @@ The database refuses a commit, from this service or any other program, that woul
 - change or delete an entry, delete an engagement, or change a plan or the record of who set it
 - save a start that's outside the interval
 - add a seat for someone who hasn't joined
+- give a team a second lead, or take away its only one
 
 These checks don't cover accounts or who is chosen for a team, so a program that can write to the database can join a team, or rename the auditor who set a plan. The tables' owner can turn the checks off. Entries from before the checks on points and totals were added aren't checked again one by one, but the upgrade stops if an engagement's count of entries, cents or points disagrees with its last entry.
 

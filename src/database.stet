@@ -188,5 +188,22 @@ pub Migrations is db.Schema {
         from st_seat seat join st_member auditor on auditor.id = seat.who
         """,
     ),
+
+    // A team has one lead. A rule on the engagement would say so once, but every batch would run
+    // it.
+    db_rules.on_insert(
+      "new_seat_leaves_one_lead",
+      "st_seat",
+      "(select count(*) = 1 from st_seat where tenant = new.tenant and role = 'lead')",
+    ),
+    db_rules.on_update(
+      "changed_seat_leaves_one_lead",
+      "st_seat",
+      """
+        new.tenant = old.tenant
+          and (select count(*) = 1 from st_seat where tenant = new.tenant and role = 'lead')
+        """,
+    ),
+    db_rules.on_delete("lead_keeps_their_seat", "st_seat", "old.role <> 'lead'"),
   ]
 }

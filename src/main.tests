@@ -1117,6 +1117,83 @@ test "whatever fails, a place that was given stays, and a retry counts each entr
   })
 }
 
+test "when two teammates take over from a disabled lead at once, only the first does" {
+  set_time_limit(5m)
+  with_server(() => {
+    Audit { admin, ann, cy, dee, path } = new_audit()
+    expect ann.put("{path}/team/dee", "").status() == 204
+    expect admin.post("/auditors/ann/disable", "").status() == 204
+    (by_cy, by_dee) = simulate(only: [], () => {
+      tasks.all(() => name_lead(cy, path, "cy"), () => name_lead(dee, path, "dee"))
+    })
+
+    expect "{outcome(by_cy)}, {outcome(by_dee)}: {team_of(cy, path)}" is "204, 403: ann member, cy lead, dee member"
+      | "403, 204: ann member, cy member, dee lead"
+  })
+}
+
+test "a handover and the removal of its successor take turns, and turn away no batch" {
+  set_time_limit(5m)
+  with_server(() => {
+    Audit { ann, cy, path, .. } = new_audit()
+    (named, removed, sent) = simulate(
+      only: [],
+      () => tasks.all(
+        () => name_lead(ann, path, "cy"),
+        () => ann.delete("{path}/team/cy"),
+        () => send(ann, path, [("a", 1)]),
+      ),
+    )
+
+    expect sent.status() == 200
+    expect "{outcome(named)}, {outcome(removed)}: {team_of(ann, path)}" is "204, 403: ann member, cy lead"
+      | "409 not_on_team, 204: ann lead"
+    expect (cy.get(path).status() == 200) == (named.status() == 204)
+  })
+}
+
+test "a handover that waits for a batch sees who was disabled meanwhile" {
+  with_server(() => {
+    Audit { admin, ann, path, .. } = new_audit()
+    _ = send(ann, path, [("a", 1)])
+    (_, _, named) = tasks.all(
+      () => hold_commits(4s),
+      () => {
+        wait(1s)
+        expect send(ann, path, [("b", 1)]).status() == 200
+      },
+      () => tasks.all(
+        () => {
+          wait(2s)
+          name_lead(ann, path, "cy")
+        },
+        () => {
+          wait(3s)
+          expect admin.post("/auditors/cy/disable", "").status() == 204
+        },
+      ).0,
+    )
+
+    expect is_conflict(named, "is_disabled")
+  })
+}
+
+test "whatever fails, a handover leaves one lead, and a retry finishes it" {
+  set_time_limit(5m)
+  with_server(() => {
+    admin = log_in("admin")
+    path = new_engagement(admin, 100, 30)
+    _ = new_teammate(admin, path, "cy")
+    first = simulate(() => name_lead(admin, path, "cy"))
+
+    team = team_of(admin, path)
+    expect team == "admin member, cy lead"
+      or (team == "admin lead, cy member" and first.end is not :status(204))
+    expect name_lead(admin, path, "cy").status() == 204
+    expect team_of(admin, path) == "admin member, cy lead"
+  })
+}
+
 // The power fails, and then every connection is reset while the server checks for its first admin.
 test "a restart survives losing its database connection" {
   with_server(() => {
@@ -1433,6 +1510,23 @@ test "the database refuses a seat for someone who hasn't joined" {
     _ = invite(new_audit().admin, "bo")
     expect is_refused(seat_by_hand("bo", "member"))
     expect not is_refused(seat_by_hand("dee", "member"))
+  })
+}
+
+test "the database refuses to leave a team with no lead, or with two" {
+  with_server(() => {
+    _ = new_audit()
+    expect is_refused(seat_by_hand("dee", "lead"))
+    expect is_refused("update st_seat set role = 'lead'")
+    expect is_refused("update st_seat set role = 'member'")
+    expect is_refused("update st_seat set tenant = 'elsewhere' where role = 'lead'")
+    expect is_refused("delete from st_seat where role = 'lead'")
+    expect is_refused("delete from st_seat")
+
+    expect not is_refused(
+      "update st_seat set role = case role when 'lead' then 'member' else 'lead' end"
+    )
+    expect not is_refused("delete from st_seat where role = 'member'")
   })
 }
 

@@ -32,10 +32,10 @@ def start(port):
     raise AssertionError(open(f"{port}.log").read())
 
 
-def request(port, method, path, body=None):
+def request(port, method, path, body=None, caller=None):
     headers = {"Content-Type": "application/json"}
-    if token:
-        headers["Authorization"] = f"Bearer {token}"
+    if caller or token:
+        headers["Authorization"] = f"Bearer {caller or token}"
     connection = http.client.HTTPConnection("127.0.0.1", port, timeout=60)
     try:
         connection.request(method, path, None if body is None else json.dumps(body), headers)
@@ -45,15 +45,22 @@ def request(port, method, path, body=None):
         connection.close()
 
 
-def call(port, method, path, body=None):
-    status, reply = request(port, method, path, body)
+def call(port, method, path, body=None, caller=None):
+    status, reply = request(port, method, path, body, caller)
     assert status in (200, 201), (method, path, status, reply)
     return json.loads(reply)
 
 
-def new_engagement():
+def new_auditor(name):
+    login = {"name": name, "password": f"the password of {name}"}
+    code = call(PORTS[0], "POST", "/auditors", {"name": name})["code"]
+    assert request(PORTS[0], "POST", "/join", {"code": code, "password": login["password"]})[0] == 204
+    return call(PORTS[0], "POST", "/login", login)["token"]
+
+
+def new_engagement(lead=None):
     plan = {"name": "Payables", "interval_cents": INTERVAL, "start_cents": START}
-    return "/engagements/" + call(PORTS[0], "POST", "/engagements", plan)["id"]
+    return "/engagements/" + call(PORTS[0], "POST", "/engagements", plan, lead)["id"]
 
 
 def send(port, path, batch):
@@ -154,6 +161,30 @@ def test_racing_servers():
     assert download(PORTS[0], again) == sheet
 
 
+def test_racing_for_the_lead():
+    ann, rivals = new_auditor("ann"), {name: new_auditor(name) for name in ["cy", "dee"]}
+    paths = [new_engagement(ann) for _ in range(30)]
+    for path in paths:
+        for name in rivals:
+            assert request(PORTS[0], "PUT", f"{path}/team/{name}", caller=ann)[0] == 204
+    assert request(PORTS[0], "POST", "/auditors/ann/disable")[0] == 204
+
+    # Each rival names themselves on a server of their own, and sends an entry through the third.
+    with ThreadPoolExecutor(4) as pool:
+        for path in paths:
+            named, sent = {}, []
+            for port, (name, caller) in zip(PORTS, rivals.items()):
+                named[name] = pool.submit(request, port, "PUT", f"{path}/lead", {"name": name}, caller)
+                batch = {"entries": [{"reference": name, "amount_cents": 1}]}
+                sent.append(pool.submit(request, PORTS[2], "POST", f"{path}/entries", batch, caller))
+            statuses = {name: reply.result()[0] for name, reply in named.items()}
+            assert sorted(statuses.values()) == [204, 403], statuses
+            assert [reply.result()[0] for reply in sent] == [200, 200]
+
+            team = call(PORTS[2], "GET", f"{path}/team", caller=rivals["cy"])["items"]
+            assert [statuses[seat["name"]] for seat in team if seat["role"] == "lead"] == [204], team
+
+
 def test_largest_batch():
     # JSON takes six bytes for each of these characters.
     batch = [
@@ -171,7 +202,7 @@ try:
     for port in PORTS:
         start(port)
     token = call(PORTS[0], "POST", "/login", ADMIN)["token"]
-    for test in [test_largest_batch, test_racing_servers]:
+    for test in [test_largest_batch, test_racing_for_the_lead, test_racing_servers]:
         began = time.monotonic()
         test()
         print(f"{test.__name__} passed in {time.monotonic() - began:.1f} s")
