@@ -8,7 +8,8 @@ It needs Postgres 14 or later. `stet build` writes the program to tmp/main. Star
 | Setting | |
 |-|-|
 | `DATABASE_URL` | The database, whose tables it creates. Give every copy the same one. |
-| `ADMIN_NAME`, `ADMIN_PASSWORD` | The first account, which invites the auditors. |
+| `ADMIN_NAME`, `ADMIN_PASSWORD` | An admin, who invites the auditors. The account is created if the name is new. |
+| `ADMIN_RANK` | The rank that this admin is created with, from 1 to 1,000, and 1 if it's unset or empty. It never changes an existing account. |
 | `HOST`, `PORT`, `HOSTS` | Where it listens (127.0.0.1 and 8080 by default), and the host names that it answers to. |
 
 With `ADMIN_NAME=admin` and `ADMIN_PASSWORD='a long admin password'`:
@@ -44,8 +45,8 @@ Bodies are JSON. Send the token from `/login` as a bearer token.
 
 | Route | Who | What it does |
 |-|-|-|
-| `POST /auditors` | The admin | Takes a `name`, and returns a `code` to hand over. |
-| `POST /auditors/:name/disable` | The admin | Shuts an auditor out. |
+| `POST /auditors` | An admin | Takes a `name`, and returns a `code` to hand over. |
+| `POST /auditors/:name/disable` | An admin | Shuts out an auditor, or an admin of lower rank. |
 | `POST /join` | Anyone | Takes that `code` and a new `password`. |
 | `POST /login` | Anyone | Takes a `name` and a `password`, and returns a `token`. |
 | `POST /logout` | An auditor | Ends the session. |
@@ -67,6 +68,11 @@ A place covers the cents from `cents_before` + 1 to `cents_before` + `amount_cen
 **Have a second person on every team.** An engagement whose whole team is disabled stays out of reach, even for an admin.
 
 A lead who's leaving hands over with `PUT …/lead`. If they've already gone, or have forgotten their password, an admin disables them, and any teammate then names the new lead.
+
+To shut out an admin:
+1. Start a server with an `ADMIN_NAME` that has never been used or invited, a new `ADMIN_PASSWORD`, and an `ADMIN_RANK` above theirs, such as 2. Leave room above it, since an admin of rank 1,000 can never be disabled.
+2. Sign in as the new admin, and send `POST /auditors/:name/disable` with the old one's name.
+3. Invite again anyone who hasn't joined yet, which replaces the codes that the old admin has seen.
 
 ## What's proved, and what's tested
 ### Proved
@@ -102,5 +108,6 @@ A download counts its rows, and fails if they aren't as many as the engagement's
 - Locking, loading and saving, and so that valid entries get in across servers, crashes and retries, and that a batch stays together. That's tested with simulated faults, and with three real servers of which one is killed.
 - That the database's checks refuse what's listed above.
 - That only a team can see an engagement or add to it, and that no reply tells an outsider that it exists. How long a reply takes isn't tested.
-- Signing in, invitations, the limits on text, and comparing references exactly.
+- That only a lead adds a teammate, who may name a new lead, and that handovers take turns. That's tested against a model, with simulated races and faults, and across real servers.
+- Signing in, invitations, admins' ranks, the limits on text, and comparing references exactly.
 - What the lists and the download show, that a download is the selection as it was when it began, and that it's cut off when its auditor loses access.

@@ -20,7 +20,9 @@ import ./ledger
 import ./reports
 import ./teams
 
-const admin_role = 1
+// An admin's rank is their role, and any other auditor's role is 0.
+const lowest_admin_rank = 1
+const highest_admin_rank = 1_000
 
 // Only these write to the database, so every entry goes through the ledger's proved rules.
 claim never uses Db.write except [
@@ -41,9 +43,9 @@ fn add_routes(edit router: http.Router<Text>) {
 
 // This asks the database at every start, and a dropped connection mustn't stop a restart. It's safe
 // to repeat, since a name is only ever added once.
-fn add_first_admin() {
+fn add_admin(rank: Int) {
   backoff.retry(
-    () => members.add_admin_from_env("ADMIN_NAME", "ADMIN_PASSWORD", auditors.accounts, admin_role),
+    () => members.add_admin_from_env("ADMIN_NAME", "ADMIN_PASSWORD", auditors.accounts, rank),
     should_retry: e => e.status >= 500,
     max_attempts: 8,
   )
@@ -54,7 +56,9 @@ fn main() {
   system.private_file_modes()
   host = settings.host("HOST") else "127.0.0.1"
   port = settings.port("PORT") else 8080
-  http_config = http.Config { max_body: 65_536, staff_role: admin_role }
+  admin_rank =
+    settings.int("ADMIN_RANK", lowest_admin_rank, highest_admin_rank) else lowest_admin_rank
+  http_config = http.Config { max_body: 65_536, staff_role: lowest_admin_rank }
 
   // Check the settings first, since a migration can't be undone.
   http_config.validate(host)
@@ -65,7 +69,7 @@ fn main() {
   opened.migrate<database.Migrations>()
 
   with Db = opened, session.Sessions = session_sql.in_db() {
-    add_first_admin()
+    add_admin(admin_rank)
     cores.each(config.core_count(port), _ => {
       http.serve(
         host,

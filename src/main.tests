@@ -1613,6 +1613,60 @@ test "a team carries on as it is when its lead is disabled" {
   })
 }
 
+// Restarts the server with these settings, and signs in with them.
+fn start_with_admin(name: Str, rank: Int) -> TestClient {
+  start(["ADMIN_NAME={name}", "ADMIN_PASSWORD={password_of(name)}", "ADMIN_RANK={rank}"])
+  expect becomes_true(30s, () => anonymous().get("/healthz").end is :status(200))
+  log_in(name)
+}
+
+fn is_outranked(admin: TestClient, name: Str) -> Bool {
+  reply = admin.post("/auditors/{name}/disable", "")
+  reply.status() == 403 and reply.text_at("code") == "outranked"
+}
+
+test "an admin of higher rank shuts out the first, and still sees no engagement" {
+  with_server(() => {
+    Audit { admin, path, .. } = new_audit()
+    second = start_with_admin("second", each(2, 1_000))
+    expect is_outranked(admin, "second") and is_outranked(second, "second")
+    expect invite(second, "admin").status() == 409 and invite(admin, "second").status() == 409
+
+    expect second.post("/auditors/admin/disable", "").status() == 204
+    expect invite(admin, "bo").status() == 401 and invite(second, "bo").status() == 201
+    expect second.get(path).status() == 404
+
+    // A server that still has the first admin's settings doesn't bring them back.
+    start(["ADMIN_NAME=admin", "ADMIN_PASSWORD={password_of("admin")}", "ADMIN_RANK=1000"])
+    expect try_log_in("admin", password_of("admin")).status() == 403
+  })
+}
+
+test "ADMIN_RANK is 1 if it's unset, and never changes an account that exists" {
+  with_server(() => {
+    _ = new_auditor("ann")
+    peer = start_with_admin("peer", 1)
+    admin = start_with_admin("admin", 5)
+    expect is_outranked(admin, "peer") and is_outranked(peer, "admin")
+    expect invite(start_with_admin("ann", 5), "bo").status() == 403
+
+    _ = start_with_admin("second", 2)
+    expect start_with_admin("second", 1).post("/auditors/peer/disable", "").status() == 204
+  })
+}
+
+test "a bad ADMIN_RANK stops the server before it changes the database" {
+  with_old_database("select 1", () => {
+    steps = test_db.rows("select count(*) from st_step")
+    for rank in ["0", "1001", "high", "-1", "1.5"] {
+      run = run_command("ADMIN_RANK={rank}")
+      expect run.exit_code == 2 and run.stderr.contains("ADMIN_RANK")
+    }
+
+    expect test_db.rows("select count(*) from st_step") == steps
+  })
+}
+
 fn set_up_team(name: Str) -> Customer {
   lead = new_auditor(name)
   path = new_engagement(lead, 100, 30, name)
