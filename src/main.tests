@@ -1056,14 +1056,17 @@ test "a batch's new entries get consecutive positions while others are sending" 
   })
 }
 
-// Holds up the commit of any new entry, since the database's rules take turns by this table.
+// Holds up the commit of any new entry, since the database's rules take turns by this table. It
+// locks only the rows that an earlier batch wrote, so that a change to the team isn't held up too.
 fn hold_commits(time: Duration) {
   // A transaction may not sleep, so it passes the time in slow statements.
   set_peer("sql", :slow(20ms))
   until = Clock.monotonic() + time
   with db.Pool = db.new_pool(), db.Db = test_db.of_scene() {
     db.transaction(tx => {
-      _ = tx.all<Int>("select id from st_rule_turns for update")
+      _ = tx.all<Int>(
+        "select id from st_rule_turns where xmin in (select xmin from entry) for update"
+      )
       while Clock.monotonic() < until { _ = tx.one<Int>("select 1") }
     })
   }
@@ -1123,6 +1126,9 @@ test "when two teammates take over from a disabled lead at once, only the first 
     Audit { admin, ann, cy, dee, path } = new_audit()
     expect ann.put("{path}/team/dee", "").status() == 204
     expect admin.post("/auditors/ann/disable", "").status() == 204
+
+    // Slow statements keep the two in step, so that each begins before the other has committed.
+    set_peer("sql", :slow(20ms))
     (by_cy, by_dee) = simulate(only: [], () => {
       tasks.all(() => name_lead(cy, path, "cy"), () => name_lead(dee, path, "dee"))
     })
