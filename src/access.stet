@@ -111,13 +111,17 @@ pub fn entries_to_write(caller: Teammate) -> sql.Writable<Entries> {
 
 pub fn entries(caller: Teammate) -> sql.Rows<Entries> { Entries.readable(caller.engagement) }
 
-// Outside a transaction, a statement on the rows above fails once the caller's role has changed.
-// These two outlast a handover, and are empty once the caller has left the team.
-pub fn engagement_in_any_role(caller: Teammate) -> sql.Rows<Engagements> {
-  Engagements.readable_in(Seats.tenants_of(caller.owner)).where("id = {caller.engagement.id}")
-}
-
-pub fn entries_in_any_role(caller: Teammate) -> sql.Rows<Entries> {
-  Entries.readable_in(Seats.tenants_of(caller.owner))
-    .where("engagement_id = {caller.engagement.id}")
+// Outside a transaction, a statement fails with 404 once the caller's role has changed. This admits
+// them in their new one and reads again, so it outlasts a handover, and fails if they've left.
+pub fn read_in_any_role<R: Owned>(
+  edit caller: Teammate,
+  read_as: fn(Teammate) -> R fails error.Error,
+) -> R {
+  loop {
+    return read_as(caller) catch error.Error { status: 404, .. } {
+      (engagement, seat) = Seats.admit(caller.owner, caller.engagement.id)
+      caller = Teammate { engagement, role: seat.role, owner: caller.owner, id: caller.id }
+      continue
+    }
+  }
 }

@@ -8,6 +8,7 @@ import server/db { Page, Tx }
 import server/http
 import server/members_sql
 import server/owned
+import server/row
 import server/sheets
 import server/verbs { Verbs }
 import ./access { Entries, Teammate }
@@ -37,8 +38,8 @@ fn with_names(entries: sql.Rows<Entries>) -> sql.Rows<Entry> {
     """
 }
 
-fn selection(entries: sql.Rows<Entries>) -> sql.Rows<Entry> {
-  with_names(entries.where("selected"))
+fn selection(caller: Teammate) -> sql.Rows<Entry> {
+  with_names(access.entries(caller).where("selected"))
 }
 
 type Paging = owned.Wanted<1_000>
@@ -48,7 +49,7 @@ fn list_entries(caller: Teammate, edit tx: Tx, paging: Paging) -> Page<Entry> {
 }
 
 fn list_selection(caller: Teammate, edit tx: Tx, paging: Paging) -> Page<Entry> {
-  tx.page<Entry>(selection(access.entries(caller)), "position", paging.page())
+  tx.page<Entry>(selection(caller), "position", paging.page())
 }
 
 // ## The download
@@ -82,7 +83,13 @@ fn Entry.to_sheet_row(self, interval_cents: Int) -> SheetRow {
 // Positions are committed in order and entries never change. So stopping at the count that was read
 // first gives the selection as it was then, and no transaction stays open for a slow client.
 fn download_selection(caller: Teammate, edit out: http.Stream) {
-  sample = read_sample(caller)
+  var reader = caller
+  sample = tasks.limit_waits(30s, () => {
+    row.required(access.read_in_any_role(edit reader, admitted => {
+      db.one<Sample>("select * from {access.engagement(admitted)}")
+    }))
+  })
+
   count = sample.totals.entry_count
   head = http.bytes(200, sheets.content_type, []).as_attachment("selection-of-{count}-entries.csv")
 
@@ -93,7 +100,7 @@ fn download_selection(caller: Teammate, edit out: http.Stream) {
     to.add("\u{feff}{sheet.take_text()}")  // Excel needs this mark to read UTF-8.
 
     loop {
-      batch = selected_between(caller, last_position, count)
+      batch = selected_between(edit reader, last_position, count)
       last = batch.last() else break
 
       // Each statement checks the team, but the server only checks the session every 30 s.
@@ -112,24 +119,17 @@ fn download_selection(caller: Teammate, edit out: http.Stream) {
 
     // Nobody could tell from the sheet that rows were missing, so cut the response off.
     if rows != sample.totals.selected_count {
-      _ = read_sample(caller)  // Leaving the team ends the rows early too, and isn't a 500.
       fail error.new(500, "the selected entries don't match the engagement's totals")
     }
   })
 }
 
-// Fails with 404 if the caller has left the team.
-fn read_sample(caller: Teammate) -> Sample {
-  tasks.limit_waits(30s, () => {
-    error.found(db.one<Sample>("select * from {access.engagement_in_any_role(caller)}"))
-  })
-}
-
 // Returns the next few selected entries after the position `after`, up to the position `last`.
-fn selected_between(caller: Teammate, after: Int, last: Int) -> List<Entry> {
-  tasks.limit_waits(30s, () => db.all<Entry>("""
-    select * from {selection(access.entries_in_any_role(caller))} entry
-    where position > {after} and position <= {last}
-    order by position limit 500
-    """))
+fn selected_between(edit reader: Teammate, after: Int, last: Int) -> List<Entry> {
+  tasks.limit_waits(30s, () => {
+    access.read_in_any_role(edit reader, admitted => db.all<Entry>("""
+      select * from {selection(admitted)} entry where position > {after} and position <= {last}
+      order by position limit 500
+      """))
+  })
 }
