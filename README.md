@@ -108,6 +108,7 @@ A download counts its rows, and fails if they aren't as many as the engagement's
 - Locking, loading and saving, and so that valid entries get in across servers, crashes and retries, and that a batch stays together. That's tested with simulated faults, and with three real servers of which one is killed.
 - That the database's checks refuse what's listed above.
 - That only a team can see an engagement or add to it, and that no reply tells an outsider that it exists. How long a reply takes isn't tested.
-- That only a lead adds a teammate, who may name a new lead, and that handovers take turns. That's tested against a model, with simulated races and faults, and across real servers.
+- Who may add a teammate or name a new lead, and that handovers take turns. That's tested against a model, with simulated races and faults, and across real servers.
+- Which seats an upgrade drops.
 - Signing in, invitations, admins' ranks, the limits on text, and comparing references exactly.
-- What the lists and the download show, that a download is the selection as it was when it began, and that it's cut off when its auditor loses access.
+- What the lists and the download show, that a download is the selection as it was when it began, and that it outlasts a handover but is cut off when its auditor loses access.

@@ -178,8 +178,7 @@ pub Migrations is db.Schema {
       "delete from st_seat where who in (select id from st_member where login = 'invited')",
     ),
 
-    // members_sql can't be asked who is disabled inside a transaction, where a handover has to
-    // know.
+    // A handover has to know who is disabled, which members_sql can't say inside a transaction.
     db.step(
       "create_standing",
       """
@@ -189,8 +188,7 @@ pub Migrations is db.Schema {
         """,
     ),
 
-    // A team has one lead. A rule on the engagement would say so once, but every batch would run
-    // it.
+    // A team has one lead. These are on its seats, since each batch would run an engagement's rule.
     db_rules.on_insert(
       "new_seat_leaves_one_lead",
       "st_seat",
