@@ -9,6 +9,9 @@
 6. Only an engagement's team can see it or add to it.
 7. A new seat goes only to someone who has already joined, and only by the lead's choice.
 8. An engagement always has exactly one lead, who is on its team, however requests interleave across servers.
+9. A closed engagement's total is the control total that closed it, for good, however requests interleave across servers.
+10. A saved finding is never changed or lost, so of two rival corrections only one is accepted.
+11. Found ≤ projected ≤ upper limit, and lowering an audited amount never lowers the upper limit.
 
 ## Other rules
 - The start is from 1 to the interval, since a later one could miss a large first entry. The lead may give it, and otherwise the service draws it. The team sees it, since the sample needn't resist its own auditors.
@@ -17,11 +20,18 @@
 - A batch is placed in its own order, with no other entry in between. If any of its entries is refused, none is saved.
 - An entry that's sent again with the same amount and description gets its first place, marked `is_repeat`. If either differs, the batch gets 409 `reference_taken`. A reference that's in one batch twice gets 400.
 - References are compared exactly, so INV-1 and inv-1 are two entries. A reference has 1 to 200 bytes, a description up to 1,000, and an engagement's name 1 to 200 characters. Postgres can't store the character NUL, so one in any of these, or in a new lead's name, gets 400, with a `field` such as `entries[2].description`.
-- A wrong plan or entry can't be corrected. Start another engagement. Engagements are never closed or deleted.
+- A wrong plan or entry can't be corrected. Start another engagement. Engagements are never reopened or deleted.
 - A running total can reach 2^63 − 1 cents, past which a batch gets 409 `total_too_large`. Amounts are JSON numbers, so a JavaScript client needs a BigInt parser past 2^53.
 - A download is the selection as it was when the download began, and its file name says how many entries had been placed by then.
 - A download that can't be finished gets an error status, or is cut off if it has begun. That happens if the database goes away, its auditor is removed from the team or disabled, its session ends, or its rows don't match the totals.
 - In a download, a ' comes before a reference or a description that has a digit (unless it's a plain short number), and before any other text that a spreadsheet would run or change, even after a comma inside a cell. A number that's too long for a spreadsheet to hold gets one too. The JSON lists have the exact text.
+- Only the lead closes an engagement, and a teammate gets 403 even if it's closed already. Any figure but the running total gets 409 `total_differs`, even a negative one, and even after closing. Closing again keeps the first `closed_by` and `closed_at`.
+- After closing, a batch with a new entry, even of zero, gets 409 `closed`, and repeats are answered as before. If a batch also has a changed repeat, the earlier of the two decides the code. The team can still change.
+- Any teammate may record findings, before or after closing, so an evaluation can change until the team stops correcting them.
+- An entry's first finding is revision 1, each correction takes the next, and the latest counts. Resending a saved revision with the same amount and note changes nothing, whoever sends it. Anything else gets 409 `wrong_revision`, even a revision of 0 or less.
+- A position without a selected entry gets 409 `not_selected`, even one of 0 or less. One that's in a batch twice gets 400, which comes before any 409. A refused batch saves nothing, and names its first bad field, such as `findings[2].position` or `findings[2].revision`.
+- A finding's note is limited like a description, and one that's left out is the same as an empty one.
+- An evaluation gets the first of these 409s that applies: `not_closed`, `findings_missing`, `too_many_misstatements` (over 1,000 overstated entries that aren't large) and `total_too_large` (understatements past 2^63 − 1). Its figures are exact, and come from the findings at one moment.
 - Whoever creates an engagement is its first lead. The lead chooses the team, and can't leave it (409 `is_lead`).
 - Adding a name that's invited but hasn't joined gets 409 `not_joined`, and reserves nothing. Only the lead is told that. An upgrade drops the seats that such names hold.
 - The lead may hand over to a teammate. While the lead is disabled, any teammate may name the new one, themselves included. Otherwise a teammate gets 403, and an outsider always gets 404.
