@@ -8,5 +8,5 @@ limits src/main.stet
   // One file says which rows a statement can reach.
   only src/access may use server/tables
   only src/engagements, src/ledger may use src/access.engagement_to_write
-  only src/ledger may use src/access.entries_to_write
+  only src/ledger may use src/access.entries_to_write, src/access.engagement_to_close
   nobody may use db.unchecked

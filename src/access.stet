@@ -24,7 +24,7 @@ Engagements is tables.OfTenant {
   name = "engagement"
   tenant_column = "id"
   fixed = ["interval_cents", "start_cents", "start_was_drawn", "set_by", "set_at"]
-  may_cross = ["set_by"]
+  may_cross = ["set_by", "closed_by"]
 }
 
 pub Engagements is row_ids.Table {
@@ -82,8 +82,13 @@ pub fn engagement(caller: Teammate) -> sql.Rows<Engagements> {
 }
 
 pub fn engagement_to_write(caller: Teammate) -> sql.Writable<Engagements> {
-  tables.any_owner_references<Engagements>()  // set_by is always the caller.
+  tables.any_owner_references<Engagements>()  // set_by and closed_by are always the caller.
   Engagements.writable(caller.engagement)
+}
+
+pub fn engagement_to_close(caller: Teammate) -> sql.Writable<Engagements> {
+  if caller.role is not :lead { fail error.forbidden() }
+  engagement_to_write(caller)
 }
 
 pub fn team(caller: Teammate) -> sql.Rows<Seats> { Seats.readable(caller.engagement) }

@@ -203,5 +203,14 @@ pub Migrations is db.Schema {
         """,
     ),
     db_rules.on_delete("lead_keeps_their_seat", "st_seat", "old.role <> 'lead'"),
+    db.step(
+      "add_closing",
+      """
+        alter table engagement
+          add column closed_by text references st_member,
+          add column closed_at timestamptz,
+          add constraint closing_is_whole check ((closed_by is null) = (closed_at is null))
+        """,
+    ),
   ]
 }

@@ -19,7 +19,7 @@ pub fn add_routes(edit router: http.Router<Text>) {
   router.query("GET /engagements/:engagement", show)
 }
 
-data Engagement is Json, Row {
+data Engagement is Row {
   id: Id<Engagements>,
   name: Text,
   plan: Plan,
@@ -27,15 +27,21 @@ data Engagement is Json, Row {
   set_by: Text,
   set_at: Moment,
   totals: Totals,
+  closed_by: Text?,
+  closed_at: Moment?,
 }
 
-// Gives each engagement the name of whoever set its plan, in place of their id.
+Engagement is Json { writes_null = true }
+
+// Gives each engagement the names of whoever set its plan and closed it, in place of their ids.
 fn with_names(engagements: sql.Rows<Engagements>) -> sql.Rows<Engagement> {
   """
     select engagement.id, engagement.name, interval_cents, start_cents, start_was_drawn,
-      auditor.name as set_by, set_at, entry_count, total_cents, selected_count, point_count
+      auditor.name as set_by, set_at, entry_count, total_cents, selected_count, point_count,
+      closer.name as closed_by, closed_at
     from {engagements} engagement
     join {members_sql.member_names()} auditor on auditor.id = engagement.set_by
+    left join {members_sql.member_names()} closer on closer.id = engagement.closed_by
     """
 }
 

@@ -1,4 +1,4 @@
-// The routes that stream a ledger's entries into an engagement.
+// The routes that stream a ledger's entries into an engagement, and close it.
 import error
 import json { Json }
 import server/db { Tx }
@@ -13,6 +13,8 @@ pub fn add_routes(edit router: http.Router<Text>) {
     // References make a retry safe, for good, so this needs no idempotency key.
     group.change("POST /engagements/:engagement/entries", add, key: :ignored)
   })
+
+  router.change("POST /engagements/:engagement/close", close, key: :ignored)
 }
 
 type Batch = List<NewEntry> where it.size <= 1_000
@@ -32,4 +34,10 @@ fn add(caller: Teammate, edit tx: Tx, arrivals: Arrivals) -> Receipts {
   }
 
   Receipts { entries: ledger.add(edit tx, caller, arrivals.entries) }
+}
+
+data Books is Json { control_total_cents: Int }
+
+fn close(caller: Teammate, edit tx: Tx, books: Books) {
+  ledger.close(edit tx, caller, books.control_total_cents)
 }

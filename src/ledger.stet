@@ -1,4 +1,4 @@
-// The one place where entries are saved and a running total moves.
+// The one place where entries are saved, and a running total moves or is closed.
 part whole_ledger
 
 import error
@@ -6,6 +6,7 @@ import json { Json }
 import sql { Row }
 import server/db { Tx }
 import server/db_group
+import server/row
 import server/row_ids
 import ./access { Teammate }
 import ./database { StorableText }
@@ -30,11 +31,12 @@ data SavedEntry is Row { description: Text, place: Placement, added_by: Text }
 // The rows that one arrival may change: its engagement's, and the entry that has its reference.
 data Rows { sample: Sample? = none, entry: SavedEntry? = none }
 
-type Refusal = reference_taken | total_too_large
+type Refusal = reference_taken | closed | total_too_large
 
 // Gives `new` its place, unless it has one.
 fn record(edit sample: Sample, edit entry: SavedEntry?, new: NewEntry, sender: Str) -> Receipt {
-  claim sample.plan == (old sample).plan
+  claim sample == Sample { ..old sample, totals: sample.totals }
+  claim if (old sample).is_closed() { sample == old sample and entry == old entry }
   claim if fails { sample == old sample and entry == old entry }
   claim if succeeds {
     entry is some(saved) and result.place == saved.place and result.reference == new.reference
@@ -49,9 +51,7 @@ fn record(edit sample: Sample, edit entry: SavedEntry?, new: NewEntry, sender: S
   }
 
   // Any other gets the next place, which depends only on the plan, the totals and its amount.
-  claim if old entry is none {
-    fails == ((old sample).totals.total_cents + new.amount_cents > Int.max_value())
-  }
+  claim if old entry is none { succeeds == has_room(old sample, new.amount_cents) }
 
   claim if succeeds and old entry is none {
     sampling.is_next_place(sample.plan, (old sample).totals, new.amount_cents, result.place)
@@ -75,6 +75,7 @@ fn record(edit sample: Sample, edit entry: SavedEntry?, new: NewEntry, sender: S
     return Receipt { reference: new.reference, place: saved.place, is_repeat: true }
   }
 
+  if sample.is_closed() { fail Refusal.closed }
   place = sampling.place(sample.plan, edit sample.totals, new.amount_cents) catch _ {
     fail Refusal.total_too_large
   }
@@ -83,7 +84,13 @@ fn record(edit sample: Sample, edit entry: SavedEntry?, new: NewEntry, sender: S
   Receipt { reference: new.reference, place, is_repeat: false }
 }
 
-// Whether a change that left the rows `now` kept rules 1 to 3 of NOTES.md, and saved what was sent.
+// Whether the ledger is open, and its running total can take this amount.
+spec fn has_room(sample: Sample, amount: Int) -> Bool {
+  sample.closed_by is none and sample.totals.total_cents + amount <= Int.max_value()
+}
+
+// Whether a change that left the rows `now` kept rules 1 to 3 and 9 of NOTES.md, and saved what was
+// sent.
 spec fn keeps_rules(was: Rows, new: NewEntry, sender: Str, now: Rows) -> Bool {
   before = was.sample else return false
   after = now.sample else return false
@@ -93,7 +100,8 @@ spec fn keeps_rules(was: Rows, new: NewEntry, sender: Str, now: Rows) -> Bool {
   }
 
   if was.entry is not none { return now == was }
-  after.plan == before.plan
+  before.closed_by is none
+    and after == Sample { ..before, totals: after.totals }
     and saved.added_by == sender
     and sampling.is_next_place(before.plan, before.totals, new.amount_cents, saved.place)
     and sampling.is_counted_once(before.totals, saved.place, after.totals)
@@ -131,13 +139,53 @@ pub fn add(edit tx: Tx, sender: Teammate, entries: [NewEntry]) -> List<Receipt> 
         if (old rows).entry is some(saved) {
           saved.place.amount_cents != new.amount_cents or saved.description != new.description
         } else {
-          before.totals.total_cents + new.amount_cents > Int.max_value()
+          not has_room(before, new.amount_cents)
         }
       }
 
       edit sample = rows.sample else panic("a team is created along with its engagement")
       record(edit sample, edit rows.entry, new, sender.id) catch refusal {
         fail refusal.to_error(new.reference)
+      }
+    },
+  )
+}
+
+data TotalDiffers {}
+
+// Closes the ledger, unless it's closed already, if it agrees with the books.
+fn close_at_total(edit sample: Sample, control_total: Int, closer: Str, now: Moment) {
+  if control_total != sample.totals.total_cents { fail TotalDiffers {} }
+  if sample.is_closed() { return }
+  sample.closed_by = closer
+  sample.closed_at = now
+}
+
+// This takes the lock that a batch does, so no entry is placed between the check and the closing.
+pub fn close(edit tx: Tx, lead: Teammate, control_total: Int) {
+  sample_key = db_group.owned_tables(access.engagement_to_close(lead)).key([])
+  now = row.required(tx.one<Moment>("select now()"))  // The clock that dates entries too.
+  unloaded: Sample? = none
+  _ = db_group.update(
+    edit tx,
+    sample_key,
+    unloaded,
+    sample_table,
+    _ => true,
+    saved => {
+      // What this closure leaves in `saved` is what's saved.
+      claim if old saved is some(before) {
+        succeeds == (before.totals.total_cents == control_total)
+          and if succeeds and before.closed_by is none {
+            saved == Sample { ..before, closed_by: lead.id, closed_at: now }
+          } else {
+            saved == before
+          }
+      }
+
+      edit sample = saved else panic("a team is created along with its engagement")
+      close_at_total(edit sample, control_total, lead.id, now) catch _ {
+        fail error.conflict("That isn't the running total.", code: "total_differs")
       }
     },
   )
@@ -156,6 +204,7 @@ fn entry_table(edit entry: SavedEntry?, edit tables: db_group.Tables) {
 fn Refusal.to_error(self, reference: Str) -> error.Error {
   conflict = match self {
     :reference_taken => error.conflict("already names a different entry", code: "reference_taken")
+    :closed => error.conflict("is new, and the ledger is closed", code: "closed")
     :total_too_large => error.conflict("would overflow the running total", code: "total_too_large")
   }
 

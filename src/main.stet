@@ -30,6 +30,7 @@ claim never uses Db.write except [
   engagements.create,
   teams.add_routes,
   ledger.add,
+  ledger.close,
 ]
 
 fn add_routes(edit router: http.Router<Text>) {

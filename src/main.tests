@@ -265,9 +265,9 @@ fn is_conflict(reply: Reply, code: Str) -> Bool {
 // Ann leads an engagement, with Cy on its team and Dee outside it.
 data Audit { admin: TestClient, ann: TestClient, cy: TestClient, dee: TestClient, path: Text }
 
-fn new_audit() -> Audit {
+fn new_audit(interval: Int = 100, start: Int = 30) -> Audit {
   ann = new_auditor("ann")
-  path = new_engagement(ann, 100, 30)
+  path = new_engagement(ann, interval, start)
   cy = new_teammate(ann, path, "cy")
   Audit { admin: log_in("admin"), ann, cy, dee: new_auditor("dee"), path }
 }
@@ -965,6 +965,94 @@ test "a download fails if it doesn't have as many entries as were selected" {
       run_by_hand("update engagement set entry_count = {count}")
       expect ann.get("{path}/selection.csv").status() == 500
     }
+  })
+}
+
+// ## Closing
+
+fn close(caller: TestClient, path: Str, control_total: Int) -> Reply {
+  caller.post("{path}/close", json.object().int("control_total_cents", control_total).finish())
+}
+
+fn send_amounts(sender: TestClient, path: Str, amounts: [Int]) {
+  entries =
+    List.filled_by(amounts.size, i => Sent { reference: "e{i + 1}", amount_cents: amounts[i] })
+  for batch in entries.chunks(1_000) { expect send_entries(sender, path, batch).status() == 200 }
+}
+
+// The total is 11,200,000, and the selection is positions 1, 5, 10, 15 and so on up to 100.
+fn new_payables() -> Audit {
+  audit = new_audit(500_000, 100_000)
+  send_amounts(audit.ann, audit.path, [1_200_000] + List.filled(100, 100_000))
+  audit
+}
+
+test "only the lead closes, at the running total, and closing again changes nothing" {
+  with_server(() => {
+    Audit { admin, ann, cy, dee, path } = new_payables()
+    other = new_engagement(ann, 100, 30)
+    for outsider in [dee, admin] { expect close(outsider, path, 11_200_000).status() == 404 }
+    expect close(cy, path, 11_200_000).status() == 403
+    for wrong in [11_199_999, 11_200_001, 0, -11_200_000] {
+      expect is_conflict(close(ann, path, wrong), "total_differs")
+    }
+
+    expect ann.post("{path}/close", `{}`).status() == 400
+    open = cy.get(path)
+    expect open.json_at("closed_by") == "null" and open.json_at("closed_at") == "null"
+
+    move_clock(day)
+    expect close(ann, path, 11_200_000).status() == 204
+    closed = cy.get(path)
+    expect closed.text_at("closed_by") == "ann"
+    expect closed.text_at("closed_at").starts_with("2027-03-02")
+    expect cy.get("/engagements").json_at("items") == "[{closed.body}]"
+    expect ann.get(other).json_at("closed_by") == "null"
+
+    move_clock(day)
+    expect close(ann, path, 11_200_000).status() == 204
+    expect is_conflict(close(ann, path, 11_199_999), "total_differs")
+    expect name_lead(ann, path, "cy").status() == 204
+    expect close(ann, path, 11_200_000).status() == 403
+      and close(cy, path, 11_200_000).status() == 204
+    expect cy.get(path).body == closed.body
+  })
+}
+
+test "a closed ledger takes no new entry, and answers repeats as before" {
+  with_server(() => {
+    Audit { ann, cy, path, .. } = new_payables()
+    before = send(cy, path, [("e1", 1_200_000)])
+    expect close(ann, path, 11_200_000).status() == 204
+
+    again = send(cy, path, [("e1", 1_200_000)])
+    expect again.json_at("entries.0.is_repeat") == "true" and again.body == before.body
+    expect is_conflict(send(cy, path, [("e1", 1)]), "reference_taken")
+    expect send(cy, path, []).status() == 200
+    for amount in [0, 1, Int.max_value()] {
+      late = send(cy, path, [("e1", 1_200_000), ("late", amount)])
+      expect is_conflict(late, "closed") and late.text_at("field") == "late"
+    }
+
+    expect totals(ann, path) == [101, 11_200_000, 21, 23]
+  })
+}
+
+test "a closing and a late entry take turns, so only one of them gets in" {
+  set_time_limit(5m)
+  with_server(() => {
+    Audit { ann, cy, path, .. } = new_audit()
+    _ = send(ann, path, [("a", 40)])
+
+    // Slow statements keep the two in step, so that each begins before the other has committed.
+    set_peer("sql", :slow(20ms))
+    (closed, sent) = simulate(only: [], () => {
+      tasks.all(() => close(ann, path, 40), () => send(cy, path, [("late", 1)]))
+    })
+
+    state = "{totals(ann, path)[1]} {ann.get(path).json_at("closed_by")}"
+    expect "{outcome(closed)}, {outcome(sent)}: {state}" is `204, 409 closed: 40 "ann"`
+      | "409 total_differs, 200: 41 null"
   })
 }
 
@@ -1739,6 +1827,9 @@ test "someone who has left a team can't tell what it has added since" {
     // In the team's engagement this reference would conflict, and in his own it's free.
     _ = send(bo, path, [("rent", 1)])
     _ = send(bo, new_engagement(bo, 100, 30), [("rent", 1)])
+
+    // Only with the rent is this the running total.
+    _ = close(bo, path, 290)
   })
 }
 

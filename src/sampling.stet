@@ -21,7 +21,15 @@ pub data Totals is Json, Row {
   point_count: Count = 0,
 }
 
-pub data Sample is Row { plan: Plan, totals: Totals }
+// closed_by and closed_at are none while the ledger is open.
+pub data Sample is Row {
+  plan: Plan,
+  totals: Totals,
+  closed_by: Text? = none,
+  closed_at: Moment? = none,
+}
+
+pub fn Sample.is_closed(self) -> Bool { @closed_by is not none }
 
 // An entry's place. It covers the cents from cents_before + 1 to cents_before + amount_cents, and
 // its points are an interval apart, from first_point to last_point.
