@@ -212,5 +212,16 @@ pub Migrations is db.Schema {
           add constraint closing_is_whole check ((closed_by is null) = (closed_at is null))
         """,
     ),
+
+    // This also stops a server from before closing, which would go on placing entries.
+    db_rules.on_update(
+      "closing_is_final",
+      "engagement",
+      """
+        old.closed_by is null or (
+          new.closed_by = old.closed_by and new.closed_at = old.closed_at
+            and new.entry_count = old.entry_count and new.total_cents = old.total_cents)
+        """,
+    ),
   ]
 }

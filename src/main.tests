@@ -1591,6 +1591,28 @@ test "the database refuses a start outside the interval, and a reference that's 
   })
 }
 
+test "the database refuses to reopen a ledger, to add to it or to change who closed it" {
+  with_server(() => {
+    ann = new_auditor("ann")
+    path = new_engagement(ann, 100, 30)
+    expect is_refused("update engagement set closed_at = now()")
+    expect is_refused("update engagement set closed_by = set_by")
+    _ = send(ann, path, [("a", 40)])
+    expect close(ann, path, 40).status() == 204
+
+    expect is_refused("update engagement set closed_by = null, closed_at = null")
+    expect is_refused("update engagement set closed_at = closed_at - interval '1 day'")
+    expect is_refused(
+      "update engagement set closed_by = (select id from st_member where name = 'admin')"
+    )
+    for amount_cents in [0, 1] {
+      expect is_refused(add_by_hand(ByHand { position: 2, cents_before: 40, amount_cents }))
+    }
+
+    expect not is_refused("update engagement set name = 'Receivables'")
+  })
+}
+
 fn seat_by_hand(name: Str, role: Str) -> sql.Statement {
   """
     insert into st_seat (tenant, who, role)
@@ -1683,6 +1705,7 @@ test "an upgrade drops the seats of those who haven't joined, and no others" {
     ann = as_user("ann").with_login(try_log_in("ann", password_of("admin")))
     expect team_of(ann, "/engagements/tenant:1") == "ann lead, cy member, flo member"
     expect team_of(ann, "/engagements/tenant:2") == "ann lead, gus member"
+    expect ann.get("/engagements/tenant:1").json_at("closed_by") == "null"
     expect new_auditor("eve").get("/engagements/tenant:1").status() == 404
   })
 }

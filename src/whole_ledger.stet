@@ -1,26 +1,37 @@
-// The proof that rules 1 to 3 of NOTES.md hold for a whole ledger, and not just for one arrival.
+// The proof that rules 1 to 3 and 9 of NOTES.md hold for a whole ledger, and not just for one step.
 // The server never runs this. A Map stands in for the table of entries, and a loop for its lock.
 part of ledger
 
 pub data Arrival { entry: NewEntry, sender: Text }
+pub data Closing { control_total: Int, closer: Text, now: Moment }
+pub type Step = arrive(Arrival) | close(Closing)
 
-// Records any arrivals in a new engagement, including repeats and those that are refused.
-pub fn stays_sound(plan: sampling.Plan, arrivals: [Arrival]) -> ProofOnly<Bool> {
+// Takes any steps in a new engagement, including repeats and those that are refused.
+pub fn stays_sound(plan: sampling.Plan, steps: [Step]) -> ProofOnly<Bool> {
   claim result
 
   var sample = Sample { plan, totals: sampling.Totals {} }, saved = Map<Text, SavedEntry>()
-  var receipts = List<Receipt>()
-  for arrival in arrivals {
+  var receipts = List<Receipt>(), control_totals = List<Int>()
+  for step in steps {
     invariant sample.plan == plan
     invariant adds_up(plan, sample.totals, saved)
     invariant all_hold_their_points(plan, saved)
     invariant lie_end_to_end(sample.totals, saved)
     invariant are_honored(receipts, saved)
+    invariant stays_closed_at(control_totals, sample)
 
-    var entry: SavedEntry? = copy saved.get(arrival.entry.reference)
-    receipt = record(edit sample, edit entry, arrival.entry, arrival.sender) catch _ { continue }
-    receipts.push(receipt)
-    if entry is some(placed) { saved.put(arrival.entry.reference, placed) }
+    match step {
+      :arrive(Arrival { entry: new, sender }) => {
+        var entry: SavedEntry? = copy saved.get(new.reference)
+        receipt = record(edit sample, edit entry, new, sender) catch _ { continue }
+        receipts.push(receipt)
+        if entry is some(placed) { saved.put(new.reference, placed) }
+      }
+      :close(Closing { control_total, closer, now }) => {
+        close_at_total(edit sample, control_total, closer, now) catch _ { continue }
+        control_totals.push(control_total)
+      }
+    }
   }
 
   proof_only(
@@ -28,6 +39,7 @@ pub fn stays_sound(plan: sampling.Plan, arrivals: [Arrival]) -> ProofOnly<Bool> 
       and all_hold_their_points(plan, saved)
       and lie_end_to_end(sample.totals, saved)
       and are_honored(receipts, saved)
+      and stays_closed_at(control_totals, sample)
   )
 }
 
@@ -70,6 +82,13 @@ spec fn lie_end_to_end(totals: sampling.Totals, saved: Map<Text, SavedEntry>) ->
 spec fn are_honored(receipts: [Receipt], saved: Map<Text, SavedEntry>) -> Bool {
   every receipt in receipts {
     saved.get(receipt.reference) is some(entry) and entry.place == receipt.place
+  }
+}
+
+// Once a closing has been accepted, the ledger is closed, and its total is that control total.
+spec fn stays_closed_at(control_totals: [Int], sample: Sample) -> Bool {
+  every total in control_totals {
+    sample.closed_by is not none and sample.totals.total_cents == total
   }
 }
 
