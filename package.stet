@@ -9,4 +9,5 @@ limits src/main.stet
   only src/access may use server/tables
   only src/engagements, src/ledger may use src/access.engagement_to_write
   only src/ledger may use src/access.entries_to_write, src/access.engagement_to_close
+  only src/findings may use src/access.findings_to_write
   nobody may use db.unchecked

@@ -39,6 +39,14 @@ Entries is tables.OfTenant {
   may_cross = ["added_by"]
 }
 
+pub type Findings {}
+
+Findings is tables.OfTenant {
+  name = "finding"
+  tenant_column = "engagement_id"
+  may_cross = ["recorded_by"]
+}
+
 // A seat, and whether its auditor is disabled.
 pub data Standing is Row { who: Text, role: Role, is_disabled: Bool }
 
@@ -115,6 +123,13 @@ pub fn entries_to_write(caller: Teammate) -> sql.Writable<Entries> {
 }
 
 pub fn entries(caller: Teammate) -> sql.Rows<Entries> { Entries.readable(caller.engagement) }
+
+pub fn findings_to_write(caller: Teammate) -> sql.Writable<Findings> {
+  tables.any_owner_references<Findings>()  // recorded_by is always the caller.
+  Findings.writable(caller.engagement)
+}
+
+pub fn findings(caller: Teammate) -> sql.Rows<Findings> { Findings.readable(caller.engagement) }
 
 // Outside a transaction, a statement fails with 404 once the caller's role has changed. This admits
 // them in their new one and reads again, so it outlasts a handover, and fails if they've left.

@@ -223,5 +223,20 @@ pub Migrations is db.Schema {
             and new.entry_count = old.entry_count and new.total_cents = old.total_cents)
         """,
     ),
+    db.step(
+      "create_finding",
+      """
+        create table finding (
+          engagement_id text not null,
+          position bigint not null,
+          revision bigint not null check (revision >= 1),
+          audited_cents bigint not null check (audited_cents >= 0),
+          note text not null,
+          recorded_by text not null references st_member,
+          recorded_at timestamptz not null default now(),
+          primary key (engagement_id, position, revision),
+          foreign key (engagement_id, position) references entry (engagement_id, position))
+        """,
+    ),
   ]
 }

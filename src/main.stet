@@ -16,6 +16,7 @@ import ./auditors
 import ./database
 import ./engagements
 import ./entries
+import ./findings
 import ./ledger
 import ./reports
 import ./teams
@@ -31,6 +32,7 @@ claim never uses Db.write except [
   teams.add_routes,
   ledger.add,
   ledger.close,
+  findings.record,
 ]
 
 fn add_routes(edit router: http.Router<Text>) {
@@ -38,6 +40,7 @@ fn add_routes(edit router: http.Router<Text>) {
   engagements.add_routes(edit router)
   teams.add_routes(edit router)
   entries.add_routes(edit router)
+  findings.add_routes(edit router)
   reports.add_routes(edit router)
   router.health("/healthz", () => true)
 }

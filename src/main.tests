@@ -1056,6 +1056,117 @@ test "a closing and a late entry take turns, so only one of them gets in" {
   })
 }
 
+// ## Findings
+
+data Audited is json.Json {
+  position: Int,
+  audited_cents: Int,
+  note: Text? = none,
+  revision: Int? = none,
+}
+
+fn audited(position: Int, audited_cents: Int, revision: Int? = none) -> Audited {
+  Audited { position, audited_cents, revision }
+}
+
+fn record(caller: TestClient, path: Str, found: [Audited]) -> Reply {
+  caller.post("{path}/findings", "\{\"findings\":{json.encode(found)}}")
+}
+
+// Returns a finding as a line such as "10.2 ann 100000", which begins with its position and
+// revision.
+fn finding_at(reply: Reply, at: Str) -> Text {
+  "{reply.int_at("{at}.position")}.{reply.int_at("{at}.revision")} "
+    + "{reply.text_at("{at}.recorded_by")} {reply.int_at("{at}.audited_cents")}"
+}
+
+fn findings_in(page: Reply) -> List<Text> {
+  List.filled_by(page.int_at("items.size"), i => finding_at(page, "items.{i}"))
+}
+
+fn expect_refused(reply: Reply, expected: Str, field: Str) {
+  expect outcome(reply) == expected and reply.text_at("field") == field
+}
+
+test "any teammate records a finding for a selected entry, and a refused batch saves nothing" {
+  with_server(() => {
+    Audit { admin, ann, cy, dee, path } = new_payables()
+    first = Audited { position: 1, audited_cents: 1_150_000, note: "Billed twice in part" }
+    expect record(cy, path, [first]).status() == 204
+
+    five = audited(5, 100_000)
+    for position in [6, 102, 0, -5] {
+      reply = record(cy, path, [five, audited(position, 100_000)])
+      expect_refused(reply, "409 not_selected", "findings[1].position")
+    }
+
+    expect_refused(record(cy, path, [five, five]), "400", "findings[1].position")
+    twice = [audited(6, 1), five, audited(5, 1, 2)]
+    expect_refused(record(cy, path, twice), "400", "findings[2].position")
+    expect_refused(record(cy, path, [audited(5, -1)]), "400", "findings[0].audited_cents")
+    expect_nul_in("findings[0].note", record(cy, path, [Audited { ..five, note: "a\u{0}" }]))
+    long = Audited { ..five, note: "é".repeat(500) + "x" }
+    expect_refused(record(cy, path, [long]), "400", "findings[0].note")
+    expect record(cy, path, []).status() == 204
+    for outsider in [dee, admin] {
+      expect record(outsider, path, [five]).status() == 404
+      expect outsider.get("{path}/findings").status() == 404
+    }
+
+    listed = ann.get("{path}/findings")
+    expect findings_in(listed) == ["1.1 cy 1150000"]
+    expect listed.text_at("items.0.note") == "Billed twice in part"
+    expect listed.text_at("items.0.recorded_at").starts_with("2027-03-01")
+
+    // Another engagement has its own selection and its own revisions.
+    other = new_engagement(ann, 100, 30)
+    send_amounts(ann, other, [30, 0, 0, 0, 0])
+    expect is_conflict(record(ann, other, [five]), "not_selected")
+    expect record(ann, other, [Audited { ..audited(1, 0), note: "é".repeat(500) }]).status() == 204
+    expect findings_in(ann.get("{other}/findings")) == ["1.1 ann 0"]
+  })
+}
+
+test "a correction takes the next revision, and any saved one can be sent again" {
+  with_server(() => {
+    Audit { ann, cy, path, .. } = new_payables()
+    for revision in [2, 0, -1, Int.max_value()] {
+      expect is_conflict(record(cy, path, [audited(10, 50_000, revision)]), "wrong_revision")
+    }
+
+    batch = [audited(10, 50_000), audited(5, 90_000, 1)]
+    expect record(cy, path, batch).status() == 204
+    expect close(ann, path, 11_200_000).status() == 204
+    for wrong in [
+      audited(10, 100_000),
+      audited(10, 100_000, 3),
+      audited(10, 50_000, 3),
+      Audited { ..batch[0], note: "Another note" },
+    ] {
+      reply = record(ann, path, [audited(15, 1), wrong])
+      expect_refused(reply, "409 wrong_revision", "findings[1].revision")
+    }
+
+    expect record(ann, path, [audited(10, 100_000, 2)]).status() == 204
+    before = ann.get("{path}/findings")
+    expect findings_in(before) == ["5.1 cy 90000", "10.1 cy 50000", "10.2 ann 100000"]
+
+    move_clock(day)
+    expect record(ann, path, batch).status() == 204
+    expect record(cy, path, [Audited { ..audited(10, 100_000, 2), note: "" }]).status() == 204
+    expect is_conflict(record(cy, path, [audited(10, 100_000, 1)]), "wrong_revision")
+    expect is_conflict(record(cy, path, [audited(10, 50_000, 2)]), "wrong_revision")
+    expect ann.get("{path}/findings").body == before.body
+
+    // A repeat can share a batch with a correction, even one that restores an earlier amount.
+    expect record(cy, path, [batch[1], audited(10, 50_000, 3)]).status() == 204
+    first = ann.get("{path}/findings?limit=2")
+    expect findings_in(first) == ["5.1 cy 90000", "10.1 cy 50000"]
+    expect findings_in(ann.get("{path}/findings?after={first.text_at("next")}"))
+      == ["10.2 ann 100000", "10.3 cy 50000"]
+  })
+}
+
 // ## Several senders, and failures
 
 // Checks all that's saved against a walk through the sampling points, in the order assigned.
@@ -1790,7 +1901,12 @@ fn set_up_team(name: Str) -> Customer {
   _ = new_engagement(lead, 50, 5, "{name} again")
   (member, leaver) = (new_teammate(lead, path, "{name}2"), new_teammate(lead, path, "{name}3"))
   _ = send(member, path, [("{name} rent", 250), ("{name} wages", 500), ("{name} tea", 1)])
-  for list in ["/engagements", "{path}/entries", "{path}/selection"] {
+  _ = record(member, path, [1, 2].map(at => Audited {
+    ..audited(at, 200, 1),
+    note: "{name} saw {at}",
+  }))
+
+  for list in ["/engagements", "{path}/entries", "{path}/selection", "{path}/findings"] {
     _ = lead.get("{list}?after={lead.get("{list}?limit=1").text_at("next")}")
   }
 
@@ -1826,8 +1942,9 @@ test "nobody outside its team can tell that an engagement exists, not even the a
 
     worlds.also_get(["/engagements?limit=1"])
 
-    // The test can't make up these two writes by itself.
+    // The test can't make up these writes by itself.
     for outsider in [bo, admin] {
+      _ = record(outsider, "/engagements/{hidden.text_at("id")}", [audited(1, 0)])
       _ = outsider.delete("/engagements/{hidden.text_at("id")}/team/ann")
       _ = outsider.post(
         "/password",
@@ -1851,8 +1968,9 @@ test "someone who has left a team can't tell what it has added since" {
     _ = send(bo, path, [("rent", 1)])
     _ = send(bo, new_engagement(bo, 100, 30), [("rent", 1)])
 
-    // Only with the rent is this the running total.
+    // Only with the rent is this the running total, or this position selected.
     _ = close(bo, path, 290)
+    _ = record(bo, path, [audited(2, 0)])
   })
 }
 

@@ -1,0 +1,124 @@
+// What the team found each selected entry to be worth. A correction is a new revision, so nothing
+// that's saved ever changes.
+import error
+import json { Json }
+import sql { Row }
+import server/db { Page, Tx }
+import server/http
+import server/members_sql
+import server/owned
+import server/verbs { Verbs }
+import ./access { Teammate }
+import ./ledger { Description }
+import ./sampling { Cents }
+
+pub fn add_routes(edit router: http.Router<Text>) {
+  // The largest batch fits, even if every character in it is escaped.
+  router.with(http.Options { max_body: 8_000_000 }, group => {
+    // Revisions make a retry safe, for good, so this needs no idempotency key.
+    group.change("POST /engagements/:engagement/findings", record, key: :ignored)
+  })
+
+  router.query("GET /engagements/:engagement/findings", list)
+}
+
+pub data Finding is Json, Row {
+  position: Int,
+  revision: Int,
+  audited_cents: Int,
+  note: Text,
+  recorded_by: Text,
+  recorded_at: Moment,
+}
+
+// Gives each finding the name of whoever recorded it, in place of their id.
+fn with_names(caller: Teammate) -> sql.Rows<Finding> {
+  """
+    select position, revision, audited_cents, note, auditor.name as recorded_by, recorded_at
+    from {access.findings(caller)} finding
+    join {members_sql.member_names()} auditor on auditor.id = finding.recorded_by
+    """
+}
+
+fn list(caller: Teammate, edit tx: Tx, paging: owned.Wanted<1_000>) -> Page<Finding> {
+  tx.page<Finding>(with_names(caller), "position, revision", paging.page())
+}
+
+// Returns the latest finding for each of these positions that has one.
+pub fn latest(edit tx: Tx, caller: Teammate, positions: [Int]) -> Map<Int, Finding> {
+  found = tx.all<Finding>("""
+    select distinct on (position) * from {with_names(caller)} finding
+    where position = any({positions}) order by position, revision desc
+    """)
+  Map.of(found, finding => (finding.position, finding))
+}
+
+// A finding as the team sends it.
+data NewFinding is Json, Row {
+  position: Int,
+  revision: Int = 1,
+  audited_cents: Cents,
+  note: Description = "",
+}
+
+type Batch = List<NewFinding> where it.size <= 1_000
+
+data Fieldwork is Json { findings: Batch }
+data NewRow is Row { finding: NewFinding, recorded_by: Text }
+
+// Admitting the caller locked the engagement, so a rival's correction is either seen here or waits.
+fn record(caller: Teammate, edit tx: Tx, fieldwork: Fieldwork) {
+  sent = fieldwork.findings
+  refuse_repeated_positions(sent)
+
+  positions = sent.map(new => new.position)
+  selected = Set.of(tx.all<Int>("""
+    select position from {access.entries(caller)} where selected and position = any({positions})
+    """))
+  current = latest(edit tx, caller, positions)
+  saved = saved_revisions(edit tx, caller, sent)
+
+  var rows = List<NewRow>()
+  for index, new in sent {
+    if not selected.has(new.position) {
+      refusal = error.conflict("isn't a selected entry's", code: "not_selected")
+      fail at_field(refusal, index, "position")
+    }
+
+    if saved.get(new.position) == new { continue }
+    if new.revision != (current.get(new.position)?.revision else 0) + 1 {
+      refusal = error.conflict("is neither the next one nor a repeat", code: "wrong_revision")
+      fail at_field(refusal, index, "revision")
+    }
+
+    rows.push(NewRow { finding: new, recorded_by: caller.id })
+  }
+
+  _ = tx.insert_all(access.findings_to_write(caller), rows)
+}
+
+fn refuse_repeated_positions(sent: [NewFinding]) {
+  var positions = Set<Int>()
+  for index, new in sent {
+    if positions.has(new.position) {
+      fail at_field(error.bad_request("is in this request twice"), index, "position")
+    }
+
+    positions.add(new.position)
+  }
+}
+
+// Returns what's already saved under each revision that was sent, by position.
+fn saved_revisions(edit tx: Tx, caller: Teammate, sent: [NewFinding]) -> Map<Int, NewFinding> {
+  (positions, revisions) = (sent.map(new => new.position), sent.map(new => new.revision))
+  found = tx.all<NewFinding>("""
+    select position, revision, audited_cents, note from {access.findings(caller)}
+    where position = any({positions})
+      and (position, revision) in (select * from unnest({positions}::bigint[], {revisions}::bigint[]))
+    """)
+  Map.of(found, finding => (finding.position, finding))
+}
+
+fn at_field(take refusal: error.Error, index: Int, name: Str) -> error.Error {
+  error.with_field(refusal, "findings[{index}].{name}")
+}
