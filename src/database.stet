@@ -238,5 +238,23 @@ pub Migrations is db.Schema {
           foreign key (engagement_id, position) references entry (engagement_id, position))
         """,
     ),
+    db_rules.on_update("finding_is_final", "finding", "false"),
+    db_rules.on_delete("finding_is_kept", "finding", "false"),
+
+    // A first finding is for a selected entry, and a correction follows the revision before it.
+    db_rules.on_insert(
+      "finding_has_its_place",
+      "finding",
+      """
+        case when new.revision = 1 then
+          (select selected from entry
+            where engagement_id = new.engagement_id and position = new.position)
+        else exists (
+          select 1 from finding
+          where engagement_id = new.engagement_id and position = new.position
+            and revision = new.revision - 1)
+        end
+        """,
+    ),
   ]
 }

@@ -1,5 +1,6 @@
 // These tests run the real server beside an empty database, on a simulated network and clock.
 import csv
+import error
 import json
 import keys { FakeKeys }
 import random
@@ -1167,6 +1168,49 @@ test "a correction takes the next revision, and any saved one can be sent again"
   })
 }
 
+test "of two rival corrections, only the first is accepted" {
+  set_time_limit(5m)
+  with_server(() => {
+    Audit { ann, cy, path, .. } = new_audit()
+    send_amounts(ann, path, [100])
+    expect record(ann, path, [audited(1, 100)]).status() == 204
+
+    set_peer("sql", :slow(20ms))
+    (by_ann, by_cy) = simulate(
+      only: [],
+      () => tasks.all(
+        () => record(ann, path, [audited(1, 70, 2)]),
+        () => record(cy, path, [audited(1, 80, 2)]),
+      ),
+    )
+
+    saved = findings_in(ann.get("{path}/findings")).join(", ")
+    expect "{outcome(by_ann)}, {outcome(by_cy)}: {saved}" is "204, 409 wrong_revision: 1.1 ann 100, 1.2 ann 70"
+      | "409 wrong_revision, 204: 1.1 ann 100, 1.2 cy 80"
+  })
+}
+
+test "whatever fails, accepted findings and closings stay, and a retry saves each once" {
+  set_time_limit(5m)
+  with_server(() => {
+    admin = log_in("admin")
+    path = new_engagement(admin, 100, 30)
+    send_amounts(admin, path, [100, 100])
+    batch = [audited(1, 70), audited(2, 80)]
+    whole: List<Text> = ["1.1 admin 70", "2.1 admin 80"]
+    (recorded, closed) =
+      simulate(() => tasks.all(() => record(admin, path, batch), () => close(admin, path, 200)))
+
+    saved = findings_in(admin.get("{path}/findings"))
+    expect saved == whole or (saved.is_empty() and recorded.end is not :status(204))
+    expect admin.get(path).json_at("closed_by") == `"admin"` or closed.end is not :status(204)
+
+    expect record(admin, path, batch).status() == 204 and close(admin, path, 200).status() == 204
+    expect findings_in(admin.get("{path}/findings")) == whole
+    expect is_conflict(send(admin, path, [("late", 1)]), "closed")
+  })
+}
+
 // ## Several senders, and failures
 
 // Checks all that's saved against a walk through the sampling points, in the order assigned.
@@ -1721,6 +1765,35 @@ test "the database refuses to reopen a ledger, to add to it or to change who clo
     }
 
     expect not is_refused("update engagement set name = 'Receivables'")
+  })
+}
+
+fn record_by_hand(position: Int, revision: Int, audited_cents: Int = 0) -> sql.Statement {
+  """
+    insert into finding (engagement_id, position, revision, audited_cents, note, recorded_by)
+    select id, {position}, {revision}, {audited_cents}, '', set_by from engagement
+    """
+}
+
+test "the database refuses to change or lose a finding, or to save one out of place" {
+  with_server(() => {
+    ann = new_auditor("ann")
+    path = new_engagement(ann, 100, 30)
+    send_amounts(ann, path, [40, 5, 100])
+    expect record(ann, path, [audited(1, 35)]).status() == 204
+
+    expect is_refused("update finding set audited_cents = 40")
+    expect is_refused("update finding set note = 'Another note'")
+    expect is_refused("delete from finding")
+    expect run_by_hand("truncate finding") fails _
+    for (position, revision) in [(1, 0), (1, 1), (1, 3), (2, 1), (3, 2)] {
+      expect is_refused(record_by_hand(position, revision))
+    }
+
+    expect run_by_hand(record_by_hand(4, 1)) fails error.Error { cause: :foreign_key(_), .. }
+    expect is_refused(record_by_hand(3, 1, -1))
+    expect not is_refused(record_by_hand(3, 1)) and not is_refused(record_by_hand(1, 2))
+    expect findings_in(ann.get("{path}/findings")) == ["1.1 ann 35", "1.2 ann 0", "3.1 ann 0"]
   })
 }
 
