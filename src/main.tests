@@ -1168,6 +1168,32 @@ test "a correction takes the next revision, and any saved one can be sent again"
   })
 }
 
+test "the lists show each entry's latest finding, and the download shows none" {
+  with_server(() => {
+    Audit { ann, cy, path, .. } = new_payables()
+    download = ann.get("{path}/selection.csv").body
+    expect record(cy, path, [audited(1, 1_150_000), audited(10, 50_000)]).status() == 204
+    expect record(ann, path, [audited(10, 100_000, 2)]).status() == 204
+    expect record(cy, path, [audited(10, 50_000)]).status() == 204
+    expect is_conflict(record(cy, path, [audited(5, 1), audited(6, 1)]), "not_selected")
+
+    other = new_engagement(ann, 1, 1)
+    send_amounts(ann, other, [1, 1, 1, 1, 1])
+    expect record(ann, other, [audited(5, 1)]).status() == 204
+
+    entries = ann.get("{path}/entries")
+    expect finding_at(entries, "items.0.finding") == "1.1 cy 1150000"
+    expect entries.json_at("items.9.finding") == ann.get("{path}/findings").json_at("items.2")
+    for i in 1..9 { expect entries.json_at("items.{i}.finding") == "null" }
+
+    first = ann.get("{path}/selection?limit=2")
+    expect first.json_at("items") == "[{entries.json_at("items.0")},{entries.json_at("items.4")}]"
+    next = ann.get("{path}/selection?after={first.text_at("next")}")
+    expect finding_at(next, "items.0.finding") == "10.2 ann 100000"
+    expect ann.get("{path}/selection.csv").body == download
+  })
+}
+
 test "of two rival corrections, only the first is accepted" {
   set_time_limit(5m)
   with_server(() => {

@@ -1,6 +1,7 @@
 // The routes that report an engagement's entries and its selection, in the order they were placed.
 import csv
 import error
+import format { Flat }
 import json { Json }
 import sql { Row }
 import tasks
@@ -12,6 +13,7 @@ import server/row
 import server/sheets
 import server/verbs { Verbs }
 import ./access { Entries, Teammate }
+import ./findings { Finding }
 import ./sampling { Placement, Sample }
 
 pub fn add_routes(edit router: http.Router<Text>) {
@@ -44,12 +46,26 @@ fn selection(caller: Teammate) -> sql.Rows<Entry> {
 
 type Paging = owned.Wanted<1_000>
 
-fn list_entries(caller: Teammate, edit tx: Tx, paging: Paging) -> Page<Entry> {
-  tx.page<Entry>(with_names(access.entries(caller)), "position", paging.page())
+data Listed { entry: Flat<Entry>, finding: Finding? }
+Listed is Json { writes_null = true }
+
+fn list_entries(caller: Teammate, edit tx: Tx, paging: Paging) -> Page<Listed> {
+  page = tx.page<Entry>(with_names(access.entries(caller)), "position", paging.page())
+  with_findings(edit tx, caller, page)
 }
 
-fn list_selection(caller: Teammate, edit tx: Tx, paging: Paging) -> Page<Entry> {
-  tx.page<Entry>(selection(caller), "position", paging.page())
+fn list_selection(caller: Teammate, edit tx: Tx, paging: Paging) -> Page<Listed> {
+  with_findings(edit tx, caller, tx.page<Entry>(selection(caller), "position", paging.page()))
+}
+
+fn with_findings(edit tx: Tx, caller: Teammate, page: Page<Entry>) -> Page<Listed> {
+  latest = findings.latest(edit tx, caller, page.items.map(entry => entry.place.position))
+  items = page.items.map(entry => Listed {
+    entry: Flat(entry),
+    finding: latest.get(entry.place.position),
+  })
+
+  Page { items, next: page.next }
 }
 
 // ## The download
