@@ -1,0 +1,102 @@
+import big { Integer }
+import random
+
+const most = Int.max_value()
+
+// Each selected entry is given as its amount and its audited amount.
+fn figures(
+  interval: PositiveCents,
+  total: Cents,
+  selected: [(Int, Int)],
+  factors: Factors,
+) -> List<Int> {
+  var tally = Tally(interval, total)
+  for (amount, audited) in selected { tally.add(amount, audited) }
+  Evaluation { found_cents, projected_cents, upper_limit_cents, understated_cents, .. } =
+    tally.evaluate(factors, 0)
+  [found_cents, projected_cents, upper_limit_cents, understated_cents]
+}
+
+fn at_95(interval: PositiveCents, total: Cents, selected: [(Int, Int)]) -> List<Int> {
+  figures(interval, total, selected, Factors(95))
+}
+
+// A ledger may be empty, or end before its first point.
+expect at_95(1_000, 0, []) == [0, 0, 0, 0]
+expect at_95(1_000, 999, []) == [0, 0, 999, 0]
+
+// An entry of exactly the interval is large, and one of a cent less isn't.
+expect at_95(1_000, 50_000, [(1_000, 0)]) == [1_000, 1_000, 4_000, 0]
+expect at_95(1_000, 50_000, [(999, 0)]) == [999, 1_000, 4_750, 0]
+
+// The sum is rounded, and not each term: 3,000 + 3.50 + 3.10 + 2.92.
+expect at_95(1_000, 50_000, List.filled(3, (999, 998))) == [3, 6, 3_010, 0]
+
+test "understatements may reach the largest Int, and are refused past it" {
+  expect at_95(1, 2, [(1, most), (1, 2)]) == [0, 0, 0, most]
+  expect at_95(1, 2, [(1, most), (1, 3)]) fails Refusal.total_too_large
+  expect at_95(1, 3, List.filled(3, (1, most))) fails Refusal.total_too_large
+}
+
+test "only projections count toward the limit of 1,000" {
+  others = List.filled(1_001, (10, 0)) + List.filled(1_001, (1, 1)) + List.filled(1_001, (1, 2))
+  expect at_95(10, most, others + List.filled(1_000, (1, 0))) == [11_010, 20_010, 20_547, 1_001]
+  expect at_95(10, most, List.filled(1_001, (1, 0))) fails Refusal.too_many_misstatements
+  expect at_95(most, most, List.filled(1_000, (1, 0))) == [1_000, most, most, 0]
+}
+
+// The definitions, one by one, in numbers of any size.
+fn plain_figures(interval: Int, unselected: Int, selected: [(Int, Int)], f: [Int]) -> List<Int> {
+  overstated = selected.filter(entry => entry.0 > entry.1)
+  found = overstated.sum(entry => entry.0 - entry.1)
+  large = overstated.filter(entry => entry.0 >= interval).sum(entry => entry.0 - entry.1)
+  projections = overstated.filter(entry => entry.0 < interval).map(((amount, audited)) => {
+    rounded_up(Integer.from_int(amount - audited).mul_int(interval), amount).to_int()
+      else panic("fits")
+  })
+
+  p = [0] + projections.sorted().reversed()
+
+  var projected = Integer.from_int(large)
+  var limit = Integer.from_int(large).mul_int(100).add(Integer.from_int(interval).mul_int(f[0]))
+  for k in 1..p.size {
+    projected = projected.add_int(p[k])
+    limit = limit.add(Integer.from_int(p[k]).mul_int(f[k] - f[k - 1]))
+  }
+
+  capped = [projected, rounded_up(limit, 100)].map(
+    cents => min(cents.to_int() else most, found + unselected)
+  )
+  [found, capped[0], capped[1], selected.sum(entry => max(entry.1 - entry.0, 0))]
+}
+
+fn rounded_up(dividend: Integer, divisor: Int) -> Integer {
+  dividend.div_rounded(Integer.from_int(divisor), :ceiling) else panic("the divisor isn't 0")
+}
+
+// Small intervals give ties and entries of exactly the interval, and large ones outgrow an Int.
+test "the figures follow their definitions, and rise as audited amounts are lowered" {
+  (confidence, scale) = (each(50, 73, 99), each(3, 1_000, 1 << 40, most))
+  factors = Factors(confidence)
+  var rng = random.new(confidence)
+  for _ in 0..100 {
+    interval = rng.below(scale) + 1
+    var selected = List.filled_by(rng.below(12), _ => {
+      amount = rng.below(min(scale, most / 32)) + 1
+      (amount, rng.below(amount + amount / 2 + 1))
+    })
+
+    unselected = rng.below(if rng.below(2) == 0 { min(scale, most / 2) } else { most / 2 })
+    total = unselected + selected.sum(entry => entry.0)
+    var last_limit = 0
+    for _ in 0..6 {
+      got = figures(interval, total, selected, factors)
+      expect got == plain_figures(interval, unselected, selected, factors.hundredths)
+      expect got[0] <= got[1] <= got[2] and last_limit <= got[2]
+      last_limit = got[2]
+      if selected.is_empty() { break }
+      edit lowered = selected[rng.below(selected.size)]
+      lowered.1 = rng.below(lowered.1 + 1)
+    }
+  }
+}
