@@ -16,6 +16,7 @@ import ./auditors
 import ./database
 import ./engagements
 import ./entries
+import ./evaluation
 import ./findings
 import ./ledger
 import ./reports
@@ -41,6 +42,7 @@ fn add_routes(edit router: http.Router<Text>) {
   teams.add_routes(edit router)
   entries.add_routes(edit router)
   findings.add_routes(edit router)
+  evaluation.add_routes(edit router)
   reports.add_routes(edit router)
   router.health("/healthz", () => true)
 }

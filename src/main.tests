@@ -1237,6 +1237,153 @@ test "whatever fails, accepted findings and closings stay, and a retry saves eac
   })
 }
 
+// ## The evaluation
+
+fn evaluate(caller: TestClient, path: Str, confidence: Int = 95, tolerable: Int = 0) -> Reply {
+  caller.get("{path}/evaluation?confidence={confidence}&tolerable_cents={tolerable}")
+}
+
+fn figures(evaluation: Reply) -> List<Int> {
+  names: List<Text> = ["found", "projected", "upper_limit", "understated"]
+  names.map(name => evaluation.int_at("{name}_cents"))
+}
+
+fn is_acceptable(evaluation: Reply) -> Bool { evaluation.json_at("is_acceptable") == "true" }
+
+test "an evaluation waits for the closing and the findings, and follows each correction" {
+  with_server(() => {
+    Audit { admin, ann, cy, dee, path } = new_payables()
+    expect record(cy, path, [audited(1, 1_150_000)]).status() == 204
+    expect is_conflict(evaluate(cy, path), "not_closed")
+    for outsider in [dee, admin] { expect evaluate(outsider, path).status() == 404 }
+    expect close(ann, path, 11_200_000).status() == 204
+    expect is_conflict(evaluate(cy, path), "findings_missing")
+
+    batch = [audited(5, 90_000), audited(10, 50_000), audited(15, 130_000)]
+      + List.filled_by(17, i => audited(20 + 5 * i, 100_000))
+    expect record(cy, path, batch).status() == 204
+    expect evaluate(cy, path, 95, 2_000_000).body
+      == `{"found_cents":110000,"projected_cents":350000,"upper_limit_cents":2065000,`
+        + `"understated_cents":30000,"is_acceptable":false}`
+    at_90 = evaluate(ann, path, 90, 2_000_000)
+    expect figures(at_90) == [110_000, 350_000, 1_672_000, 30_000] and is_acceptable(at_90)
+
+    for confidence in [50, 99] { expect evaluate(cy, path, confidence).status() == 200 }
+    for query in [
+      "confidence=49&tolerable_cents=0",
+      "confidence=100&tolerable_cents=0",
+      "confidence=95.5&tolerable_cents=0",
+      "confidence=95&tolerable_cents=-1",
+      "confidence=95",
+      "tolerable_cents=0",
+    ] {
+      expect cy.get("{path}/evaluation?{query}").status() == 400
+      expect dee.get("{path}/evaluation?{query}").status() == 404
+    }
+
+    expect record(ann, path, [audited(10, 100_000, 2)]).status() == 204
+    expect record(cy, path, batch).status() == 204
+    listed = findings_in(cy.get("{path}/findings"))
+    expect listed.size == 22 and listed[2..4].join(", ") == "10.1 cy 50000, 10.2 ann 100000"
+    expect figures(evaluate(cy, path)) == [60_000, 100_000, 1_637_500, 30_000]
+    expect is_acceptable(evaluate(cy, path, 95, 1_637_500))
+    expect not is_acceptable(evaluate(cy, path, 95, 1_637_499))
+  })
+}
+
+// Closes a ledger whose start is 1, and records these amounts for its first selected entries.
+fn new_audited(lead: TestClient, interval: Int, amounts: [Int], audited_cents: [Int]) -> Text {
+  path = new_engagement(lead, interval, 1)
+  send_amounts(lead, path, amounts)
+  expect close(lead, path, amounts.sum()).status() == 204
+
+  selection = rows_in(lead.get("{path}/selection.csv"))[1..].filter_map(cells => cells[0].to_int())
+  found = List.filled_by(audited_cents.size, i => audited(selection[i], audited_cents[i]))
+  for batch in found.chunks(1_000) { expect record(lead, path, batch).status() == 204 }
+  path
+}
+
+test "an evaluation rounds up, and is capped at what the unselected entries could hide" {
+  with_server(() => {
+    (ann, most) = (new_auditor("ann"), Int.max_value())
+    rounded = new_audited(ann, 1_000, List.filled(100, 300), [200] + List.filled(29, 300))
+    expect figures(evaluate(ann, rounded)) == [100, 334, 3_585, 0]
+
+    capped = new_audited(ann, 1_000, [1_000, 5_000, 400, 400], [900, 5_000, 0])
+    expect figures(evaluate(ann, capped)) == [500, 900, 900, 0]
+    largest = new_audited(ann, most, [3, most - 3], [2])
+    expect figures(evaluate(ann, largest)) == [1, 3074457345618258603, 9223372036854775805, 0]
+
+    empty = evaluate(ann, new_audited(ann, 1_000, [], []))
+    expect figures(empty) == [0, 0, 0, 0] and is_acceptable(empty)
+  })
+}
+
+test "an evaluation is refused once its understatements pass the largest Int" {
+  with_server(() => {
+    (ann, most) = (new_auditor("ann"), Int.max_value())
+    path = new_audited(ann, 1, [1, 1], [most, 2])
+    expect figures(evaluate(ann, path)) == [0, 0, 0, most]
+    expect record(ann, path, [audited(2, 3, 2)]).status() == 204
+    expect is_conflict(evaluate(ann, path), "total_too_large")
+  })
+}
+
+test "too many misstatements are only reported once every finding is in" {
+  set_time_limit(2m)
+  with_server(() => {
+    ann = new_auditor("ann")
+
+    // The odd positions are selected, and the last of them has no finding.
+    path = new_audited(ann, 2, List.filled(2_003, 1), List.filled(1_001, 0))
+    expect record(ann, path, [audited(1, 0, 2)]).status() == 204
+    expect is_conflict(evaluate(ann, path), "findings_missing")
+    expect record(ann, path, [audited(2_003, 1)]).status() == 204
+    expect is_conflict(evaluate(ann, path), "too_many_misstatements")
+    expect record(ann, path, [audited(1, 1, 3)]).status() == 204
+    expect figures(evaluate(ann, path)) == [1_000, 2_000, 2_001, 0]
+  })
+}
+
+test "an evaluation fails if it doesn't have as many entries as were selected" {
+  with_server(() => {
+    ann = new_auditor("ann")
+    path = new_audited(ann, 100, [100], [100])
+    run_by_hand("alter table engagement disable trigger user")
+    run_by_hand("update engagement set selected_count = 2")
+    expect evaluate(ann, path).status() == 500
+  })
+}
+
+// Each statement takes 20 ms, so these delays put each write before, among and after the reads.
+test "an evaluation sees all of a batch of corrections or none, and outlasts a handover" {
+  set_time_limit(2m)
+  with_server(() => {
+    (ann, cy) = (new_auditor("ann"), new_auditor("cy"))
+    var seen = Set<Int>()
+    for delay in 0..30 {
+      path = new_audited(ann, 100, [100, 100], [90, 100])
+      expect ann.put("{path}/team/cy", "").status() == 204
+      set_peer("sql", :slow(20ms))
+      (evaluation, corrected, named) = tasks.all(
+        () => {
+          wait(delay * 10ms)
+          evaluate(cy, path)
+        },
+        () => record(ann, path, [audited(1, 100, 2), audited(2, 70, 2)]),
+        () => name_lead(ann, path, "cy"),
+      )
+
+      set_peer("sql", :ok)
+      expect corrected.status() == 204 and named.status() == 204
+      expect figures(evaluation) is [10, 10, 10, 0] | [30, 30, 30, 0]
+      seen.add(figures(evaluation)[0])
+    }
+
+    expect seen.size == 2
+  })
+}
+
 // ## Several senders, and failures
 
 // Checks all that's saved against a walk through the sampling points, in the order assigned.
@@ -1997,7 +2144,11 @@ test "a bad ADMIN_RANK stops the server before it changes the database" {
 fn set_up_team(name: Str) -> Customer {
   lead = new_auditor(name)
   path = new_engagement(lead, 100, 30, name)
-  _ = new_engagement(lead, 50, 5, "{name} again")
+  closed = new_engagement(lead, 50, 5, "{name} again")
+  _ = send(lead, closed, [("{name} fees", 20)])
+  _ = close(lead, closed, 20)
+  _ = record(lead, closed, [audited(1, 15)])
+  expect evaluate(lead, closed).status() == 200
   (member, leaver) = (new_teammate(lead, path, "{name}2"), new_teammate(lead, path, "{name}3"))
   _ = send(member, path, [("{name} rent", 250), ("{name} wages", 500), ("{name} tea", 1)])
   _ = record(member, path, [1, 2].map(at => Audited {
@@ -2083,6 +2234,6 @@ test "no generated request breaks one of the database's rules, or gets a 500" {
     request_search.Seed(each(1, 2)),
     set_up_team,
     except: needs_admin,
-    requests: 150,
+    requests: 250,
   )
 }
