@@ -58,8 +58,8 @@ def new_auditor(name):
     return call(PORTS[0], "POST", "/login", login)["token"]
 
 
-def new_engagement(lead=None):
-    plan = {"name": "Payables", "interval_cents": INTERVAL, "start_cents": START}
+def new_engagement(lead=None, interval=INTERVAL, start=START):
+    plan = {"name": "Payables", "interval_cents": interval, "start_cents": start}
     return "/engagements/" + call(PORTS[0], "POST", "/engagements", plan, lead)["id"]
 
 
@@ -67,13 +67,34 @@ def send(port, path, batch):
     return call(port, "POST", f"{path}/entries", {"entries": batch})["entries"]
 
 
-def read_entries(path):
-    page = call(PORTS[0], "GET", f"{path}/entries")
-    entries = page["items"]
+def outcome(status, body):
+    return json.loads(body)["code"] if status == 409 else status
+
+
+def record(port, path, findings, caller=None):
+    return outcome(*request(port, "POST", f"{path}/findings", {"findings": findings}, caller))
+
+
+def close(port, path, total):
+    return outcome(*request(port, "POST", f"{path}/close", {"control_total_cents": total}))
+
+
+def figures(port, path):
+    reply = call(port, "GET", f"{path}/evaluation?confidence=95&tolerable_cents=0")
+    return [reply[f"{name}_cents"] for name in ["found", "projected", "upper_limit", "understated"]]
+
+
+def read_all(path):
+    page = call(PORTS[0], "GET", path)
+    items = page["items"]
     while page.get("next"):
-        page = call(PORTS[1], "GET", f"{path}/entries?after={page['next']}")
-        entries += page["items"]
-    return entries
+        page = call(PORTS[1], "GET", f"{path}?after={page['next']}")
+        items += page["items"]
+    return items
+
+
+def read_entries(path):
+    return read_all(f"{path}/entries")
 
 
 def download(port, path):
@@ -185,6 +206,70 @@ def test_racing_for_the_lead():
             assert [statuses[seat["name"]] for seat in team if seat["role"] == "lead"] == [204], team
 
 
+def test_racing_to_close_and_correct():
+    eve = new_auditor("eve")
+    late = {"entries": [{"reference": "late", "amount_cents": 1}]}
+    with ThreadPoolExecutor(2) as pool:
+        for _ in range(30):
+            path = new_engagement()
+            assert request(PORTS[0], "PUT", f"{path}/team/eve")[0] == 204
+            send(PORTS[0], path, [{"reference": "rent", "amount_cents": INTERVAL}])
+
+            closing = pool.submit(close, PORTS[0], path, INTERVAL)
+            sending = pool.submit(request, PORTS[1], "POST", f"{path}/entries", late, eve)
+            ends = closing.result(), outcome(*sending.result())
+            shown = call(PORTS[2], "GET", path)
+            assert (*ends, shown["closed_by"], shown["totals"]["total_cents"]) in [
+                (204, "closed", "admin", INTERVAL), ("total_differs", 200, None, INTERVAL + 1),
+            ], (ends, shown)
+
+            assert record(PORTS[2], path, [{"position": 1, "audited_cents": 0}]) == 204
+            rivals = {
+                cents: pool.submit(record, port, path, [{"position": 1, "revision": 2, "audited_cents": cents}], caller)
+                for cents, port, caller in [(70, PORTS[0], token), (80, PORTS[1], eve)]
+            }
+            cents_of = {rival.result(): cents for cents, rival in rivals.items()}
+            assert set(cents_of) == {204, "wrong_revision"}, cents_of
+            assert [finding["audited_cents"] for finding in read_all(f"{path}/findings")] == [0, cents_of[204]]
+
+
+def new_audited(amounts, findings):
+    """Closes a ledger whose interval is 1,000 and whose start is 1, and records its findings."""
+    path = new_engagement(interval=1_000, start=1)
+    entries = [{"reference": str(n), "amount_cents": amount} for n, amount in enumerate(amounts)]
+    for at in range(0, len(entries), 1_000):
+        send(PORTS[0], path, entries[at:at + 1_000])
+    assert close(PORTS[0], path, sum(amounts)) == 204
+    for at in range(0, len(findings), 1_000):
+        assert record(PORTS[1], path, findings[at:at + 1_000]) == 204
+    return path
+
+
+def test_most_misstatements():
+    findings = [{"position": 10 * n + 1, "audited_cents": 0 if n < 1_000 else 100} for n in range(2_000)]
+    path = new_audited([100] * 20_000, findings)
+    assert figures(PORTS[0], path) == [100_000, 1_000_000, 1_053_610, 0]
+    assert record(PORTS[1], path, [{**findings[-1], "audited_cents": 0, "revision": 2}]) == 204
+    reply = request(PORTS[0], "GET", f"{path}/evaluation?confidence=95&tolerable_cents=0")
+    assert outcome(*reply) == "too_many_misstatements"
+
+
+def test_evaluating_during_corrections():
+    # Every entry is selected, and overstated by a cent. Each batch then moves a cent between the
+    # first and the last, which the server reads many batches apart.
+    findings = [{"position": n + 1, "audited_cents": 999} for n in range(ENTRIES)]
+    path = new_audited([1_000] * ENTRIES, findings)
+    with ThreadPoolExecutor(8) as pool:
+        evaluations = [pool.submit(figures, PORTS[0], path) for _ in range(24)]
+        revision = 1
+        while not all(evaluation.done() for evaluation in evaluations):
+            revision += 1
+            pair = [(1, 998 + revision % 2), (ENTRIES, 1_000 - revision % 2)]
+            batch = [{"position": at, "audited_cents": cents, "revision": revision} for at, cents in pair]
+            assert record(PORTS[1], path, batch) == 204
+    assert all(evaluation.result() == [ENTRIES, ENTRIES, ENTRIES, 0] for evaluation in evaluations)
+
+
 def test_largest_batch():
     # JSON takes six bytes for each of these characters.
     batch = [
@@ -197,12 +282,23 @@ def test_largest_batch():
     assert all(receipt["is_repeat"] for receipt in send(PORTS[1], path, batch[:1_000]))
     assert len(read_entries(path)) == len(download(PORTS[0], path)) == 1_000
 
+    note = "\x01" * 1_000
+    findings = [{"position": n + 1, "audited_cents": 2**63 - 1, "note": note} for n in range(1_001)]
+    assert record(PORTS[0], path, findings) == 400
+    assert record(PORTS[0], path, findings[:1_000]) == record(PORTS[1], path, findings[:1_000]) == 204
+    listed = read_all(f"{path}/findings")
+    assert [finding["note"] for finding in listed] == [note] * 1_000
+    assert [entry["finding"] for entry in read_all(f"{path}/selection")] == listed
+
 
 try:
     for port in PORTS:
         start(port)
     token = call(PORTS[0], "POST", "/login", ADMIN)["token"]
-    for test in [test_largest_batch, test_racing_for_the_lead, test_racing_servers]:
+    for test in [
+        test_largest_batch, test_most_misstatements, test_evaluating_during_corrections,
+        test_racing_to_close_and_correct, test_racing_for_the_lead, test_racing_servers,
+    ]:
         began = time.monotonic()
         test()
         print(f"{test.__name__} passed in {time.monotonic() - began:.1f} s")
