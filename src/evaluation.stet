@@ -11,7 +11,10 @@ import ./projection { Evaluation, Refusal, Tally }
 import ./sampling { Cents, Sample }
 
 pub fn add_routes(edit router: http.Router<Text>) {
-  router.read("GET /engagements/:engagement/evaluation", evaluate)
+  // A million selected entries take a few seconds, and nothing limits how many there are.
+  router.with(http.Options { time_limit: forever }, group => {
+    group.read("GET /engagements/:engagement/evaluation", evaluate)
+  })
 }
 
 data Criteria is http.Query { confidence: Confidence, tolerable_cents: Cents }
