@@ -7,10 +7,17 @@ pub const max_misstatements = 1_000
 
 // F(0) to F(max_misstatements), in hundredths.
 pub type Factors { pub readonly hundredths: List<Int> }
+  claim @hundredths.size == max_misstatements + 1
+  claim every k, factor in @hundredths { factor >= 100 * k }
+  claim every k in 1..@hundredths.size { @hundredths[k - 1] <= @hundredths[k] }
 
 pub fn Factors.new(confidence: Confidence) -> Factors {
   var hundredths = List<Int>(), mean = 0
   for k in 0..max_misstatements + 1 {
+    invariant hundredths.size == k
+    invariant every i, factor in hundredths { 100 * i <= factor <= mean }
+    invariant every i in 1..hundredths.size { hundredths[i - 1] <= hundredths[i] }
+
     // F(k) is above F(k - 1). It's above k too, where k or fewer is likelier than not.
     mean = max(mean, 100 * k)
     for step in [100, 10, 1] {

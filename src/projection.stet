@@ -24,6 +24,8 @@ pub type Tally {
   projections: List<Cents> = [],
   understated_cents: i128 = 0,
 }
+  claim @large_cents <= @found_cents <= @large_cents + @projections.sum()
+  claim every projection in @projections { projection <= @interval_cents }
 
 pub fn Tally.new(interval_cents: PositiveCents, total_cents: Cents) -> Tally {
   Tally { interval_cents, unexamined_cents: total_cents }
@@ -31,6 +33,19 @@ pub fn Tally.new(interval_cents: PositiveCents, total_cents: Cents) -> Tally {
 
 // Counts one selected entry.
 pub fn Tally.add(edit self, amount: Cents, audited: Cents) {
+  spec over = max(amount - audited, 0)
+  spec is_large = amount >= old @interval_cents
+  claim @interval_cents == old @interval_cents
+  claim @unexamined_cents == old @unexamined_cents - amount
+  claim @found_cents == old @found_cents + over
+  claim @understated_cents == old @understated_cents + max(audited - amount, 0)
+  claim @large_cents == old @large_cents + if is_large { over } else { 0 }
+  claim if is_large or over == 0 {
+    @projections == old @projections
+  } else {
+    @projections == old @projections + [(over * @interval_cents).ceil_div(amount)]
+  }
+
   @unexamined_cents -= amount
   if audited >= amount {
     @understated_cents += audited - amount
@@ -46,13 +61,46 @@ pub fn Tally.add(edit self, amount: Cents, audited: Cents) {
   }
 }
 
+// F(0) × interval, plus (F(k) − F(k−1)) × pk for each k, in hundredths of a cent.
+spec fn bound(f: [Int], interval: Int, p: [Int]) -> Int {
+  if p.size >= f.size { return 0 }
+  last = p.last() else return f[0] * interval
+  bound(f, interval, p[..p.size - 1]) + (f[p.size] - f[p.size - 1]) * last
+}
+
 pub fn Tally.evaluate(self, factors: Factors, tolerable_cents: Cents) -> Evaluation {
+  spec most = @found_cents + @unexamined_cents
+  claim fails == (@projections.size > 1_000 or @understated_cents > Int.max_value())
+  claim if succeeds {
+    result.found_cents == @found_cents
+      and result.projected_cents == min(@large_cents + @projections.sum(), most)
+      and result.understated_cents == @understated_cents
+      and result.is_acceptable == (result.upper_limit_cents <= tolerable_cents)
+  }
+
+  claim if succeeds {
+    hundredths = bound(factors.hundredths, @interval_cents, largest_first(@projections))
+    result.upper_limit_cents == min(@large_cents + hundredths.ceil_div(100), most)
+  }
+
+  // The limit never promises less than the sample has already shown.
+  claim if succeeds {
+    result.found_cents <= result.projected_cents <= result.upper_limit_cents
+  }
+
   if @projections.size > max_misstatements { fail Refusal.too_many_misstatements }
   if @understated_cents > Int.max_value() { fail Refusal.total_too_large }
 
-  f = factors.hundredths
+  (f, p) = (factors.hundredths, largest_first(@projections))
   var projected = i128(@large_cents), hundredths = i128(f[0]) * @interval_cents
-  for k, projection in @projections.sorted_by(cents => -cents) {
+  for k, projection in p {
+    invariant projected == @large_cents + p[..k].sum()
+    invariant hundredths == bound(f, @interval_cents, p[..k])
+
+    // A step between factors can be under 1, but the earlier and larger terms make up for it.
+    invariant hundredths
+      >= 100 * p[..k].sum() + (f[k] - 100 * k) * if k == 0 { @interval_cents } else { p[k - 1] }
+
     projected += projection
     hundredths += i128(f[k + 1] - f[k]) * projection
   }
@@ -67,6 +115,18 @@ pub fn Tally.evaluate(self, factors: Factors, tolerable_cents: Cents) -> Evaluat
     upper_limit_cents,
     understated_cents: Int(@understated_cents),
     is_acceptable: upper_limit_cents <= tolerable_cents,
+  }
+}
+
+fn largest_first(projections: [Cents]) -> List<Cents> {
+  claim is_permutation(result, projections) and is_descending(result)
+
+  projections.sorted_by(cents => -cents)
+}
+
+spec fn is_descending(p: [Int]) -> Bool {
+  every j in 0..p.size {
+    every i in 0..j { p[i] >= p[j] }
   }
 }
 
