@@ -1,6 +1,8 @@
 // The arithmetic that projects a sample's overstatements onto its ledger. Nothing here knows of a
 // request or a database.
 
+part whole_sample
+
 import json { Json }
 import ./factors { Factors, max_misstatements }
 import ./sampling { Cents, PositiveCents }
@@ -28,6 +30,9 @@ pub type Tally {
   claim every projection in @projections { projection <= @interval_cents }
 
 pub fn Tally.new(interval_cents: PositiveCents, total_cents: Cents) -> Tally {
+  claim result.interval_cents == interval_cents and result.unexamined_cents == total_cents
+  claim result.found_cents == 0 and result.understated_cents == 0 and result.projections.is_empty()
+
   Tally { interval_cents, unexamined_cents: total_cents }
 }
 

@@ -1,0 +1,71 @@
+// The proof that lowering an audited amount never lowers the upper limit, from rule 11 of NOTES.md.
+// The server never runs this.
+part of projection
+
+// A selected entry, with its audited amount before and after a correction, if it has one.
+pub data Lowered { amount: Cents, before: Cents, after: Cents } where after <= before
+
+// Evaluates a sample twice, with any number of its audited amounts lowered the second time.
+pub fn limit_never_falls(
+  interval: PositiveCents,
+  total: Cents,
+  factors: Factors,
+  sample: [Lowered],
+) -> ProofOnly<Bool> {
+  claim if succeeds { result }
+
+  var before = Tally(interval, total), after = Tally(interval, total)
+  for entry in sample {
+    invariant before.interval_cents == interval and after.interval_cents == interval
+    invariant before.unexamined_cents == after.unexamined_cents
+    invariant before.found_cents <= after.found_cents and before.large_cents <= after.large_cents
+    invariant every cents: Int {
+      reaching(before.projections, cents) <= reaching(after.projections, cents)
+    }
+
+    before.add(entry.amount, entry.before)
+    after.add(entry.amount, entry.after)
+  }
+
+  (first, second) = (before.evaluate(factors, 0), after.evaluate(factors, 0))
+  spec low = largest_first(before.projections)
+  spec high = largest_first(after.projections)
+  proof ranks_rise(low, high)
+  proof bound_rises(factors.hundredths, interval, low, high)
+  proof_only(first.upper_limit_cents <= second.upper_limit_cents)
+}
+
+// How many of the projections are at least this large. Sorting doesn't change that.
+spec fn reaching(p: [Int], cents: Int) -> Int { p.count(projection => projection >= cents) }
+
+// The kth largest reaches an amount just when more than k do.
+proof fn rank_by_counting(p: [Int], k: Int, cents: Int) {
+  require is_descending(p), 0 <= k < p.size
+  claim (p[k] >= cents) == (reaching(p, cents) > k)
+}
+
+// If as many reach each amount, then the largest is no smaller, and nor is the second, and so on.
+proof fn ranks_rise(low: [Int], high: [Int]) {
+  require is_descending(low), is_descending(high)
+  require every cents: Int { reaching(low, cents) <= reaching(high, cents) }
+  claim low.size <= high.size and every k in 0..low.size { low[k] <= high[k] }
+
+  if low.last() is some(least) { rank_by_counting(low, low.size - 1, least) }
+  prove low.size <= high.size
+  prove every k in 0..low.size { low[k] <= high[k] } by {
+    rank_by_counting(low, k, low[k])
+    rank_by_counting(high, k, low[k])
+  }
+}
+
+proof fn bound_rises(f: [Int], interval: Int, low: [Int], high: [Int]) {
+  require low.size <= high.size < f.size, every k in 1..f.size { f[k - 1] <= f[k] }
+  require every k in 0..low.size { low[k] <= high[k] }, every projection in high { projection >= 0 }
+  decreases high.size
+  claim bound(f, interval, low) <= bound(f, interval, high)
+
+  if not high.is_empty() {
+    rest = high.size - 1
+    bound_rises(f, interval, low[..min(low.size, rest)], high[..rest])
+  }
+}
