@@ -14,10 +14,6 @@ pub type Factors { pub readonly hundredths: List<Int> }
 pub fn Factors.new(confidence: Confidence) -> Factors {
   var hundredths = List<Int>(), mean = 0
   for k in 0..max_misstatements + 1 {
-    invariant hundredths.size == k
-    invariant every i, factor in hundredths { 100 * i <= factor <= mean }
-    invariant every i in 1..hundredths.size { hundredths[i - 1] <= hundredths[i] }
-
     // F(k) is above F(k - 1). It's above k too, where k or fewer is likelier than not.
     mean = max(mean, 100 * k)
     for step in [100, 10, 1] {

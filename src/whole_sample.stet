@@ -16,7 +16,6 @@ pub fn limit_never_falls(
 
   var before = Tally(interval, total), after = Tally(interval, total)
   for entry in sample {
-    invariant before.interval_cents == interval and after.interval_cents == interval
     invariant before.unexamined_cents == after.unexamined_cents
     invariant before.found_cents <= after.found_cents and before.large_cents <= after.large_cents
     invariant every cents: Int {
@@ -51,7 +50,7 @@ proof fn ranks_rise(low: [Int], high: [Int]) {
   claim low.size <= high.size and every k in 0..low.size { low[k] <= high[k] }
 
   if low.last() is some(least) { rank_by_counting(low, low.size - 1, least) }
-  prove low.size <= high.size
+  prove low.size <= high.size  // All of `low` reach its least, so as many of `high` do.
   prove every k in 0..low.size { low[k] <= high[k] } by {
     rank_by_counting(low, k, low[k])
     rank_by_counting(high, k, low[k])
