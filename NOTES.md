@@ -1,5 +1,8 @@
 # Notes
 
+## Open question
+**May `trivial_cents` take the projected figure or the upper limit below `found_cents`?** A trivial overstatement is found, but is meant to add nothing to either. So a sample whose only overstatement is a trivial 50 cents would have 50 found and 0 projected, against rule 11, and enough of them could make a ledger acceptable though more than the tolerable amount was found. Until the owner says otherwise, rule 11 wins: a figure that would be below `found_cents` is `found_cents`, and `is_acceptable` goes by that limit.
+
 ## Rules that must always hold
 1. An entry whose amount is at least the interval is always selected.
 2. An entry that covers cents c+1 to c+a holds exactly the sampling points start + k·interval in that range, and is selected if it holds any.
@@ -12,6 +15,9 @@
 9. A closed engagement's total is the control total that closed it, for good, however requests interleave across servers.
 10. A saved finding is never changed or lost, so of two rival corrections only one is accepted.
 11. Found ≤ projected ≤ upper limit, and lowering an audited amount never lowers the upper limit.
+12. With `trivial_cents` left out or 0, nothing is trivial, so it changes no figure or refusal.
+13. `trivial_cents` never changes `found_cents` or `understated_cents`.
+14. Raising `trivial_cents` never raises the upper limit.
 
 ## Other rules
 - The start is from 1 to the interval, since a later one could miss a large first entry. The lead may give it, and otherwise the service draws it. The team sees it, since the sample needn't resist its own auditors.
@@ -31,7 +37,8 @@
 - An entry's first finding is revision 1, each correction takes the next, and the latest counts. Resending a saved revision with the same amount and note changes nothing, whoever sends it. Anything else gets 409 `wrong_revision`, even a revision of 0 or less.
 - A position without a selected entry gets 409 `not_selected`, even one of 0 or less. One that's in a batch twice gets 400, which comes before any 409. A refused batch saves nothing, and names its first bad field, such as `findings[2].position` or `findings[2].revision`.
 - A finding's note is limited like a description, and one that's left out is the same as an empty one.
-- An evaluation gets the first of these 409s that applies: `not_closed`, `findings_missing`, `too_many_misstatements` (over 1,000 overstated entries that aren't large) and `total_too_large` (understatements past 2^63 − 1). Its figures are exact, and come from the findings at one moment.
+- An evaluation gets the first of these 409s that applies: `not_closed`, `findings_missing`, `too_many_misstatements` (over 1,000 overstatements that aren't trivial, in entries that aren't large) and `total_too_large` (understatements past 2^63 − 1). Its figures are exact, and come from the findings at one moment.
+- Like any other amount, `trivial_cents` can reach 2^63 − 1. One that's larger, or empty, gets 400, which comes before any 409.
 - Whoever creates an engagement is its first lead. The lead chooses the team, and can't leave it (409 `is_lead`).
 - Adding a name that's invited but hasn't joined gets 409 `not_joined`, and reserves nothing. Only the lead is told that. An upgrade drops the seats that such names hold.
 - The lead may hand over to a teammate. While the lead is disabled, any teammate may name the new one, themselves included. Otherwise a teammate gets 403, and an outsider always gets 404.
