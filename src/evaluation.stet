@@ -37,7 +37,7 @@ fn tally_findings(caller: Teammate) -> Tally {
     fail error.conflict("The ledger isn't closed.", code: "not_closed")
   }
 
-  var tally = Tally(sample.plan.interval_cents, sample.totals.total_cents), count = 0
+  var tally = Tally(sample.plan.interval_cents, sample.totals.total_cents, 0), count = 0
   db.each_batch<Selected>(
     """
       select amount_cents, (

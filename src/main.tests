@@ -1264,7 +1264,7 @@ test "an evaluation waits for the closing and the findings, and follows each cor
     expect record(cy, path, batch).status() == 204
     expect evaluate(cy, path, 95, 2_000_000).body
       == `{"found_cents":110000,"projected_cents":350000,"upper_limit_cents":2065000,`
-        + `"understated_cents":30000,"is_acceptable":false}`
+        + `"understated_cents":30000,"trivial_count":0,"is_acceptable":false}`
     at_90 = evaluate(ann, path, 90, 2_000_000)
     expect figures(at_90) == [110_000, 350_000, 1_672_000, 30_000] and is_acceptable(at_90)
 

@@ -12,6 +12,7 @@ pub data Evaluation is Json {
   projected_cents: Cents,
   upper_limit_cents: Cents,
   understated_cents: Cents,
+  trivial_count: Int,
   is_acceptable: Bool,
 }
 
@@ -20,32 +21,39 @@ pub type Refusal = too_many_misstatements | total_too_large
 // The findings so far. Once it has every selected entry, what's unexamined is the unselected ones.
 pub type Tally {
   interval_cents: PositiveCents,
+  trivial_cents: Cents,  // An overstatement of at most this is found, but counts for nothing else.
   unexamined_cents: Cents,
   found_cents: Cents = 0,
   large_cents: Cents = 0,  // The overstatements of entries of at least the interval.
   projections: List<Cents> = [],
   understated_cents: i128 = 0,
+  trivial_count: Int = 0,
 }
-  claim @large_cents <= @found_cents <= @large_cents + @projections.sum()
+  claim @large_cents <= @found_cents
+  claim if @trivial_count == 0 { @found_cents <= @large_cents + @projections.sum() }
+  claim @trivial_count >= 0 and if @trivial_cents == 0 { @trivial_count == 0 }
   claim every projection in @projections { projection <= @interval_cents }
 
-pub fn Tally.new(interval_cents: PositiveCents, total_cents: Cents) -> Tally {
+pub fn Tally.new(interval_cents: PositiveCents, total_cents: Cents, trivial_cents: Cents) -> Tally {
   claim result.interval_cents == interval_cents and result.unexamined_cents == total_cents
   claim result.found_cents == 0 and result.understated_cents == 0 and result.projections.is_empty()
+  claim result.trivial_cents == trivial_cents and result.trivial_count == 0
 
-  Tally { interval_cents, unexamined_cents: total_cents }
+  Tally { interval_cents, trivial_cents, unexamined_cents: total_cents }
 }
 
 // Counts one selected entry.
 pub fn Tally.add(edit self, amount: Cents, audited: Cents) {
   spec over = max(amount - audited, 0)
   spec is_large = amount >= old @interval_cents
-  claim @interval_cents == old @interval_cents
+  spec is_trivial = 0 < over <= old @trivial_cents
+  claim @interval_cents == old @interval_cents and @trivial_cents == old @trivial_cents
   claim @unexamined_cents == old @unexamined_cents - amount
   claim @found_cents == old @found_cents + over
   claim @understated_cents == old @understated_cents + max(audited - amount, 0)
-  claim @large_cents == old @large_cents + if is_large { over } else { 0 }
-  claim if is_large or over == 0 {
+  claim @trivial_count == old @trivial_count + if is_trivial { 1 } else { 0 }
+  claim @large_cents == old @large_cents + if is_large and not is_trivial { over } else { 0 }
+  claim if is_large or is_trivial or over == 0 {
     @projections == old @projections
   } else {
     @projections == old @projections + [(over * @interval_cents).ceil_div(amount)]
@@ -59,7 +67,9 @@ pub fn Tally.add(edit self, amount: Cents, audited: Cents) {
 
   overstatement = amount - audited
   @found_cents += overstatement
-  if amount >= @interval_cents {
+  if overstatement <= @trivial_cents {
+    @trivial_count += 1
+  } else if amount >= @interval_cents {
     @large_cents += overstatement
   } else {
     @projections.push(Int(divide_up(i128(overstatement) * @interval_cents, amount)))
@@ -75,17 +85,21 @@ spec fn bound(f: [Int], interval: Int, p: [Int]) -> Int {
 
 pub fn Tally.evaluate(self, factors: Factors, tolerable_cents: Cents) -> Evaluation {
   spec most = @found_cents + @unexamined_cents
+
+  // Only a trivial overstatement can make a figure need raising to what was found.
+  spec least = if @trivial_count > 0 { @found_cents } else { 0 }
   claim fails == (@projections.size > 1_000 or @understated_cents > Int.max_value())
   claim if succeeds {
     result.found_cents == @found_cents
-      and result.projected_cents == min(@large_cents + @projections.sum(), most)
+      and result.projected_cents == max(min(@large_cents + @projections.sum(), most), least)
       and result.understated_cents == @understated_cents
+      and result.trivial_count == @trivial_count
       and result.is_acceptable == (result.upper_limit_cents <= tolerable_cents)
   }
 
   claim if succeeds {
     hundredths = bound(factors.hundredths, @interval_cents, largest_first(@projections))
-    result.upper_limit_cents == min(@large_cents + hundredths.ceil_div(100), most)
+    result.upper_limit_cents == max(min(@large_cents + hundredths.ceil_div(100), most), least)
   }
 
   // The limit never promises less than the sample has already shown.
@@ -113,12 +127,16 @@ pub fn Tally.evaluate(self, factors: Factors, tolerable_cents: Cents) -> Evaluat
   // Only unexamined entries can hide more. The cap is at most the ledger's total, so it fits an
   // Int.
   cap = i128(@found_cents) + @unexamined_cents
-  upper_limit_cents = Int(min(@large_cents + divide_up(hundredths, 100), cap))
+
+  // Passing over trivial overstatements never takes a figure below what was found (rule 11).
+  projected_cents = max(Int(min(projected, cap)), @found_cents)
+  upper_limit_cents = max(Int(min(@large_cents + divide_up(hundredths, 100), cap)), @found_cents)
   Evaluation {
     found_cents: @found_cents,
-    projected_cents: Int(min(projected, cap)),
+    projected_cents,
     upper_limit_cents,
     understated_cents: Int(@understated_cents),
+    trivial_count: @trivial_count,
     is_acceptable: upper_limit_cents <= tolerable_cents,
   }
 }

@@ -4,21 +4,29 @@ import random
 const most = Int.max_value()
 
 // Each selected entry is given as its amount and its audited amount.
-fn figures(
+fn tally_of(
   interval: PositiveCents,
   total: Cents,
   selected: [(Int, Int)],
-  factors: Factors,
-) -> List<Int> {
-  var tally = Tally(interval, total)
+  trivial: Cents,
+) -> Tally {
+  var tally = Tally(interval, total, trivial)
   for (amount, audited) in selected { tally.add(amount, audited) }
-  Evaluation { found_cents, projected_cents, upper_limit_cents, understated_cents, .. } =
-    tally.evaluate(factors, 0)
+  tally
+}
+
+fn figures(evaluation: Evaluation) -> List<Int> {
+  Evaluation { found_cents, projected_cents, upper_limit_cents, understated_cents, .. } = evaluation
   [found_cents, projected_cents, upper_limit_cents, understated_cents]
 }
 
-fn at_95(interval: PositiveCents, total: Cents, selected: [(Int, Int)]) -> List<Int> {
-  figures(interval, total, selected, Factors(95))
+fn at_95(
+  interval: PositiveCents,
+  total: Cents,
+  selected: [(Int, Int)],
+  trivial: Cents = 0,
+) -> List<Int> {
+  figures(tally_of(interval, total, selected, trivial).evaluate(Factors(95), 0))
 }
 
 // A ledger may be empty, or end before its first point.
@@ -45,12 +53,49 @@ test "only projections count toward the limit of 1,000" {
   expect at_95(most, most, List.filled(1_000, (1, 0))) == [1_000, most, most, 0]
 }
 
-// The definitions, one by one, in numbers of any size.
-fn plain_figures(interval: Int, unselected: Int, selected: [(Int, Int)], f: [Int]) -> List<Int> {
+test "an overstatement is trivial by its own size, and otherwise counts in full" {
+  // The first is overstated by 5 and projects to 50, and the second is large and overstated by 6.
+  selected = [(100, 95), (1_000, 994), (100, 0)]
+  expect at_95(1_000, 50_000, selected, trivial: 4) == [111, 1_056, 4_834, 0]
+  expect at_95(1_000, 50_000, selected, trivial: 5) == [111, 1_006, 4_756, 0]
+  expect at_95(1_000, 50_000, selected, trivial: 6) == [111, 1_000, 4_750, 0]
+}
+
+test "a trivial overstatement isn't one of the 1,000" {
+  trivial = List.filled(1_001, (2, 1))
+  expect at_95(10, most, trivial + List.filled(1_000, (2, 0)), trivial: 1)
+    == [3_001, 10_000, 10_537, 0]
+  expect at_95(
+    10,
+    most,
+    trivial + List.filled(1_001, (2, 0)),
+    trivial: 1,
+  ) fails Refusal.too_many_misstatements
+}
+
+test "trivial overstatements never take a figure below what was found" {
+  expect at_95(1_000, 50_000, [(1_000, 950)], trivial: 50) == [50, 50, 3_000, 0]
+  expect at_95(1_000, most, List.filled(3_001, (1_000, 999)), trivial: 1)
+    == [3_001, 3_001, 3_001, 0]
+  expect at_95(1, most, [(most, 0)], trivial: most) == [most, most, most, 0]
+
+  // Where a projection already covers all that was found, they add nothing.
+  expect at_95(1_000, 50_000, [(1_000, 950), (500, 449)], trivial: 50) == [101, 102, 3_179, 0]
+}
+
+// The definitions, one by one, in numbers of any size. The count of trivial entries comes last.
+fn plain_figures(
+  interval: Int,
+  unselected: Int,
+  selected: [(Int, Int)],
+  trivial: Int,
+  f: [Int],
+) -> List<Int> {
   overstated = selected.filter(entry => entry.0 > entry.1)
   found = overstated.sum(entry => entry.0 - entry.1)
-  large = overstated.filter(entry => entry.0 >= interval).sum(entry => entry.0 - entry.1)
-  projections = overstated.filter(entry => entry.0 < interval).map(((amount, audited)) => {
+  counted = overstated.filter(entry => entry.0 - entry.1 > trivial)
+  large = counted.filter(entry => entry.0 >= interval).sum(entry => entry.0 - entry.1)
+  projections = counted.filter(entry => entry.0 < interval).map(((amount, audited)) => {
     rounded_up(Integer.from_int(amount - audited).mul_int(interval), amount).to_int()
       else panic("fits")
   })
@@ -67,7 +112,12 @@ fn plain_figures(interval: Int, unselected: Int, selected: [(Int, Int)], f: [Int
   capped = [projected, rounded_up(limit, 100)].map(
     cents => min(cents.to_int() else most, found + unselected)
   )
-  [found, capped[0], capped[1], selected.sum(entry => max(entry.1 - entry.0, 0))]
+
+  // Rule 11 outranks passing over what's trivial.
+  raised =
+    capped.map(cents => if counted.size < overstated.size { max(cents, found) } else { cents })
+  understated = selected.sum(entry => max(entry.1 - entry.0, 0))
+  [found, raised[0], raised[1], understated, overstated.size - counted.size]
 }
 
 fn rounded_up(dividend: Integer, divisor: Int) -> Integer {
@@ -77,6 +127,7 @@ fn rounded_up(dividend: Integer, divisor: Int) -> Integer {
 // Small intervals give ties and entries of exactly the interval, and large ones outgrow an Int.
 test "the figures follow their definitions, and rise as audited amounts are lowered" {
   (confidence, scale) = (each(50, 73, 99), each(3, 1_000, 1 << 40, most))
+  has_threshold = each(false, true)
   factors = Factors(confidence)
   var rng = random.new(confidence)
   for _ in 0..100 {
@@ -88,10 +139,12 @@ test "the figures follow their definitions, and rise as audited amounts are lowe
 
     unselected = rng.below(if rng.below(2) == 0 { min(scale, most / 2) } else { most / 2 })
     total = unselected + selected.sum(entry => entry.0)
+    trivial = if has_threshold { rng.below(min(scale, most / 32)) } else { 0 }
     var last_limit = 0
     for _ in 0..6 {
-      got = figures(interval, total, selected, factors)
-      expect got == plain_figures(interval, unselected, selected, factors.hundredths)
+      evaluation = tally_of(interval, total, selected, trivial).evaluate(factors, 0)
+      got = figures(evaluation) + [evaluation.trivial_count]
+      expect got == plain_figures(interval, unselected, selected, trivial, factors.hundredths)
       expect got[0] <= got[1] <= got[2] and last_limit <= got[2]
       last_limit = got[2]
       if selected.is_empty() { break }

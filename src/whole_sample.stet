@@ -9,12 +9,13 @@ pub data Lowered { amount: Cents, before: Cents, after: Cents } where after <= b
 pub fn limit_never_falls(
   interval: PositiveCents,
   total: Cents,
+  trivial: Cents,
   factors: Factors,
   sample: [Lowered],
 ) -> ProofOnly<Bool> {
   claim if succeeds { result }
 
-  var before = Tally(interval, total), after = Tally(interval, total)
+  var before = Tally(interval, total, trivial), after = Tally(interval, total, trivial)
   for entry in sample {
     invariant before.unexamined_cents == after.unexamined_cents
     invariant before.found_cents <= after.found_cents and before.large_cents <= after.large_cents
