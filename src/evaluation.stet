@@ -17,11 +17,18 @@ pub fn add_routes(edit router: http.Router<Text>) {
   })
 }
 
-data Criteria is http.Query { confidence: Confidence, tolerable_cents: Cents }
+data Criteria is http.Query {
+  confidence: Confidence,
+  tolerable_cents: Cents,
+  trivial_cents: Cents = 0,
+}
 
 fn evaluate(caller: Teammate, criteria: Criteria) -> Evaluation {
   var reader = caller
-  tally = access.read_in_any_role(edit reader, admitted => tally_findings(admitted))
+  tally = access.read_in_any_role(
+    edit reader,
+    admitted => tally_findings(admitted, criteria.trivial_cents),
+  )
   tally.evaluate(Factors(criteria.confidence), criteria.tolerable_cents) catch refusal {
     fail to_error(refusal)
   }
@@ -31,13 +38,14 @@ data Selected is Row { amount_cents: Cents, audited_cents: Cents? }
 
 // A closed ledger never changes, and one statement reads all of its findings, so they're from one
 // moment. They arrive in batches, since there may be more than fit in memory.
-fn tally_findings(caller: Teammate) -> Tally {
+fn tally_findings(caller: Teammate, trivial_cents: Cents) -> Tally {
   sample = row.required(db.one<Sample>("select * from {access.engagement(caller)}"))
   if not sample.is_closed() {
     fail error.conflict("The ledger isn't closed.", code: "not_closed")
   }
 
-  var tally = Tally(sample.plan.interval_cents, sample.totals.total_cents, 0), count = 0
+  var tally = Tally(sample.plan.interval_cents, sample.totals.total_cents, trivial_cents)
+  var count = 0
   db.each_batch<Selected>(
     """
       select amount_cents, (

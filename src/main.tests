@@ -1384,6 +1384,88 @@ test "an evaluation sees all of a batch of corrections or none, and outlasts a h
   })
 }
 
+// ## Trivial overstatements
+
+fn evaluate_over(trivial: Str, caller: TestClient, path: Str, tolerable: Int = 1_938_283) -> Reply {
+  caller.get("{path}/evaluation?confidence=95&tolerable_cents={tolerable}&trivial_cents={trivial}")
+}
+
+fn figures_and_count(evaluation: Reply) -> List<Int> {
+  figures(evaluation) + [evaluation.int_at("trivial_count")]
+}
+
+fn expect_evaluation(evaluation: Reply, expected: [Int], acceptable: Bool) {
+  expect figures_and_count(evaluation) == expected and is_acceptable(evaluation) == acceptable
+}
+
+test "a threshold passes over each entry's latest overstatement, for that request alone" {
+  with_server(() => {
+    Audit { ann, cy, path, .. } = new_payables()
+    expect close(ann, path, 11_200_000).status() == 204
+    batch = [audited(1, 1_199_950), audited(5, 99_900), audited(10, 50_000), audited(15, 99_899)]
+      + List.filled_by(17, i => audited(20 + 5 * i, if i == 0 { 100_040 } else { 100_000 }))
+    expect record(cy, path, batch).status() == 204
+
+    in_full = [50_251, 251_055, 1_939_063, 40, 0]
+    expect_evaluation(evaluate(cy, path, 95, 1_938_283), in_full, acceptable: false)
+    for (trivial, expected, acceptable) in [
+      ("0", in_full, false),
+      ("49", in_full, false),
+      ("50", [50_251, 251_005, 1_939_013, 40, 1], false),
+      ("99", [50_251, 251_005, 1_939_013, 40, 1], false),
+      ("100", [50_251, 250_505, 1_938_283, 40, 2], true),
+      ("101", [50_251, 250_000, 1_937_500, 40, 3], true),
+    ] {
+      expect_evaluation(evaluate_over(trivial, cy, path), expected, acceptable)
+    }
+
+    expect_evaluation(evaluate(cy, path, 95, 1_938_283), in_full, acceptable: false)
+
+    expect record(ann, path, [audited(5, 99_000, 2), audited(15, 99_999, 2)]).status() == 204
+    corrected = [51_051, 255_000, 1_945_250, 40, 2]
+    expect_evaluation(evaluate_over("100", cy, path), corrected, acceptable: false)
+  })
+}
+
+test "a threshold is a whole number of 0 or more, and waives no closing or finding" {
+  with_server(() => {
+    Audit { ann, cy, dee, path, .. } = new_payables()
+    for trivial in ["-1", "1.5", "abc", "", "1e2", "9223372036854775808", "1&trivial_cents=2"] {
+      refused = evaluate_over(trivial, cy, path)
+      expect refused.status() == 400 and refused.text_at("field") == "trivial_cents"
+      expect evaluate_over(trivial, dee, path).status() == 404
+    }
+
+    most = "{Int.max_value()}"
+    expect is_conflict(evaluate_over(most, cy, path), "not_closed")
+    expect close(ann, path, 11_200_000).status() == 204
+    expect is_conflict(evaluate_over(most, cy, path), "findings_missing")
+  })
+}
+
+test "the cap includes trivial overstatements, and an entry that's right isn't one" {
+  with_server(() => {
+    ann = new_auditor("ann")
+    capped = new_audited(ann, 1_000, [1_000, 5_000, 400, 400], [999, 5_000, 0])
+    expect figures_and_count(evaluate_over("1", ann, capped)) == [401, 801, 801, 0, 1]
+
+    clean = new_audited(ann, 1_000, List.filled(100, 100), List.filled(10, 100))
+    expect figures_and_count(evaluate_over("{Int.max_value()}", ann, clean)) == [0, 0, 3_000, 0, 0]
+  })
+}
+
+test "no threshold makes a ledger acceptable once more than the tolerable amount is found" {
+  with_server(() => {
+    ann = new_auditor("ann")
+
+    // The first four are overstated by 3,600 in all, and a clean sample's limit would be 3,000.
+    path = new_audited(ann, 1_000, List.filled(4, 1_000) + [1, 999], List.filled(4, 100) + [1])
+    raised = [3_600, 3_600, 3_600, 0, 4]
+    expect_evaluation(evaluate_over("900", ann, path, 3_599), raised, acceptable: false)
+    expect_evaluation(evaluate_over("900", ann, path, 3_600), raised, acceptable: true)
+  })
+}
+
 // ## Several senders, and failures
 
 // Checks all that's saved against a walk through the sampling points, in the order assigned.

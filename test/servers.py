@@ -254,6 +254,17 @@ def test_most_misstatements():
     assert outcome(*reply) == "too_many_misstatements"
 
 
+def test_trivial_misstatements():
+    audited = [99] * 1_500 + [0] * 10 + [100] * 490
+    findings = [{"position": 10 * n + 1, "audited_cents": cents} for n, cents in enumerate(audited)]
+    evaluation = new_audited([100] * 20_000, findings) + "/evaluation?confidence=95&tolerable_cents=0"
+    assert outcome(*request(PORTS[0], "GET", evaluation)) == "too_many_misstatements"
+    assert call(PORTS[0], "GET", f"{evaluation}&trivial_cents=1") == {
+        "found_cents": 2_500, "projected_cents": 10_000, "upper_limit_cents": 16_970,
+        "understated_cents": 0, "trivial_count": 1_500, "is_acceptable": False,
+    }
+
+
 def test_evaluating_during_corrections():
     # Every entry is selected, and overstated by a cent. Each batch then moves a cent between the
     # first and the last, which the server reads many batches apart.
@@ -296,8 +307,9 @@ try:
         start(port)
     token = call(PORTS[0], "POST", "/login", ADMIN)["token"]
     for test in [
-        test_largest_batch, test_most_misstatements, test_evaluating_during_corrections,
-        test_racing_to_close_and_correct, test_racing_for_the_lead, test_racing_servers,
+        test_largest_batch, test_most_misstatements, test_trivial_misstatements,
+        test_evaluating_during_corrections, test_racing_to_close_and_correct,
+        test_racing_for_the_lead, test_racing_servers,
     ]:
         began = time.monotonic()
         test()
