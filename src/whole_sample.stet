@@ -1,5 +1,5 @@
-// The proof that lowering an audited amount never lowers the upper limit, from rule 11 of NOTES.md.
-// The server never runs this.
+// The proofs that lowering an audited amount never lowers the upper limit, and of what a threshold
+// may change, from rules 11, 13 and 14 of NOTES.md. The server never runs this.
 part of projection
 
 // A selected entry, with its audited amount before and after a correction, if it has one.
@@ -33,6 +33,45 @@ pub fn limit_never_falls(
   proof ranks_rise(low, high)
   proof bound_rises(factors.hundredths, interval, low, high)
   proof_only(first.upper_limit_cents <= second.upper_limit_cents)
+}
+
+pub data Examined { amount: Cents, audited: Cents }
+
+// Evaluates a sample twice, with a threshold that's no lower the second time.
+pub fn raising_the_threshold(
+  interval: PositiveCents,
+  total: Cents,
+  trivial: Cents,
+  raised: Cents,
+  factors: Factors,
+  sample: [Examined],
+) -> ProofOnly<Bool> {
+  require trivial <= raised
+  claim if succeeds { result }
+
+  var before = Tally(interval, total, trivial), after = Tally(interval, total, raised)
+  for entry in sample {
+    invariant after.unexamined_cents == before.unexamined_cents
+    invariant after.found_cents == before.found_cents and after.large_cents <= before.large_cents
+    invariant after.understated_cents == before.understated_cents
+    invariant every cents: Int {
+      reaching(after.projections, cents) <= reaching(before.projections, cents)
+    }
+
+    before.add(entry.amount, entry.audited)
+    after.add(entry.amount, entry.audited)
+  }
+
+  (first, second) = (before.evaluate(factors, 0), after.evaluate(factors, 0))
+  spec low = largest_first(after.projections)
+  spec high = largest_first(before.projections)
+  proof ranks_rise(low, high)
+  proof bound_rises(factors.hundredths, interval, low, high)
+  proof_only(
+    second.found_cents == first.found_cents
+      and second.understated_cents == first.understated_cents
+      and second.upper_limit_cents <= first.upper_limit_cents
+  )
 }
 
 // How many of the projections are at least this large. Sorting doesn't change that.
