@@ -50,7 +50,7 @@ curl -s "$api/engagements/$id/evaluation?confidence=95&tolerable_cents=25000" --
 ```
 
 ```json
-{"found_cents":10000,"projected_cents":10000,"upper_limit_cents":22000,"understated_cents":0,"is_acceptable":true}
+{"found_cents":10000,"projected_cents":10000,"upper_limit_cents":22000,"understated_cents":0,"trivial_count":0,"is_acceptable":true}
 ```
 
 She concludes that it's overstated by at most $220, which is acceptable. That's the $100 that she found, and all $120 of INV-1, which nobody examined. In a larger ledger, sampling risk would set the limit instead, at $3,100.
@@ -78,25 +78,30 @@ Bodies are JSON. Send the token from `/login` as a bearer token.
 | `POST …/close` | The lead | Takes the books' `control_total_cents`, which has to be the running total. No new entry is taken after that. It's final, and safe to send again. |
 | `POST …/findings` | The team | Takes up to 1,000 `findings`, each with a selected entry's `position`, its `audited_cents`, an optional `note`, and a `revision`. That's 1 if it's left out, and each correction takes the next. It's always safe to send again. |
 | `GET …/findings` | The team | Lists every revision, by position and then revision, with `recorded_by` and `recorded_at`. |
-| `GET …/evaluation` | The team | Needs `?confidence=`, a whole percent from 50 to 99, and `tolerable_cents`. Evaluates a closed ledger, once every selected entry has a finding. |
+| `GET …/evaluation` | The team | Needs `?confidence=`, a whole percent from 50 to 99, and `tolerable_cents`, and takes an optional `trivial_cents`. Evaluates a closed ledger, once every selected entry has a finding. |
 | `GET /healthz` | Anyone | Says that the server is up. |
 
 A place covers the cents from `cents_before` + 1 to `cents_before` + `amount_cents`. Its `points` are an interval apart, from `first_point` to `last_point`. Lists of engagements, entries and findings come in pages: pass a page's `next` as `?after=`, and optionally a `limit`.
 
 ## The evaluation
-An entry's overstatement is its amount less its latest audited amount, if that's positive. An entry of at least the interval is large, and counts once. Each other overstated entry has a projection, which is overstatement × interval ÷ amount, rounded up to a cent. Those are p1, p2 and so on, largest first, and there may be up to 1,000.
+An entry's overstatement is its amount less its latest audited amount, if that's positive. It's trivial if it's at most `trivial_cents`, a whole number of 0 or more that's 0 if it's left out, and applies to that request alone. A trivial overstatement is found, but isn't projected, even in a large entry.
+
+Any other overstatement counts in full. An entry of at least the interval is large, and its overstatement counts once. Each of the rest has a projection, which is overstatement × interval ÷ amount, rounded up to a cent. Those are p1, p2 and so on, largest first, and there may be up to 1,000.
 
 F(k) is the smallest multiple of 0.01 that, as a Poisson mean, makes k or fewer no likelier than (100 − confidence)%. At 95, F(0), F(1) and F(2) are 3.00, 4.75 and 6.30.
 
 | Field | |
 |-|-|
-| `found_cents` | The sum of all overstatements. |
-| `projected_cents` | The large entries' overstatements, plus the projections. |
-| `upper_limit_cents` | The large entries' overstatements, plus F(0) × interval, plus (F(k) − F(k−1)) × pk for each k, with the sum rounded up to a cent. |
+| `found_cents` | The sum of all overstatements, including trivial ones. |
+| `projected_cents` | The large entries' overstatements that aren't trivial, plus the projections. |
+| `upper_limit_cents` | The large entries' overstatements that aren't trivial, plus F(0) × interval, plus (F(k) − F(k−1)) × pk for each k, with the sum rounded up to a cent. |
 | `understated_cents` | The sum of the amounts by which findings exceed their entries. |
+| `trivial_count` | How many entries have a trivial overstatement. |
 | `is_acceptable` | Whether the upper limit is at most `tolerable_cents`. |
 
-Only unselected entries can hide more, so the projected figure and the upper limit are capped at `found_cents` plus those entries' amounts.
+Only unselected entries can hide more, so the projected figure and the upper limit are capped at `found_cents` plus those entries' amounts. Neither is ever below `found_cents`: if passing over trivial overstatements would take one below that, it's `found_cents`.
+
+**The upper limit allows nothing for trivial overstatements in the unselected entries.** Many small ones can add up, so choose a threshold at which even their total wouldn't matter.
 
 **Understatement isn't projected,** and offsets nothing. An entry that's too small is less likely to be selected, and one that's missing never is, so an acceptable result says nothing about how far the ledger is understated.
 
@@ -126,11 +131,13 @@ To shut out an admin:
 
 **For a new engagement** (src/engagements.stet): a start that's given is kept, if it's within the interval. One that's left out is drawn once, and every start from 1 to the interval is as likely, if Stet's random numbers are fair. The row that's handed over to be saved has that plan, who set it and whether it was drawn.
 
-**For an evaluation,** given the interval, the total, and each selected entry's amount and audited amount (src/projection.stet and src/whole_sample.stet):
+**For an evaluation,** given the interval, the total, `trivial_cents`, and each selected entry's amount and audited amount (src/projection.stet and src/whole_sample.stet):
 - Each figure is exactly what's defined above, for the factors that it's given. That those are the right F(k) is only tested.
 - It's refused just when there are over 1,000 projections, or the understatements pass 2^63 − 1.
 - Found ≤ projected ≤ upper limit.
 - Lowering any audited amounts never lowers the upper limit, though it may lead to a refusal for too many projections.
+- With a `trivial_cents` of 0, nothing is trivial, and no figure is raised to `found_cents`.
+- Of two evaluations that differ only in `trivial_cents`, both have the same found and understated figures, and the higher threshold never has the higher upper limit.
 
 These proofs stop at the database, and at the request and the reply. They don't cover locking, loading or saving rows, any SQL, or reading and writing JSON and CSV.
 
@@ -155,6 +162,7 @@ A download or an evaluation counts its rows, and fails if they aren't as many as
 - That only the lead closes a ledger, that a closing and a batch take turns, and that of two rival corrections one is accepted and the other gets 409. The races are tested in simulation and across real servers.
 - Which findings are accepted, repeated or refused.
 - That an evaluation waits for the closing and for every finding, and reads each selected entry's latest one, all at one moment.
+- That `trivial_cents` is 0 if it's left out, and which values get 400.
 - The factors. All 50,050 are compared with those that slow/factors.py works out to 50 digits.
 - That the database's checks refuse what's listed above.
 - That only a team can see an engagement or add to it, and that no reply tells an outsider that it exists. How long a reply takes isn't tested.
