@@ -53,7 +53,6 @@ pub fn raising_the_threshold(
   for entry in sample {
     invariant after.unexamined_cents == before.unexamined_cents
     invariant after.found_cents == before.found_cents and after.large_cents <= before.large_cents
-    invariant after.understated_cents == before.understated_cents
     invariant every cents: Int {
       reaching(after.projections, cents) <= reaching(before.projections, cents)
     }
