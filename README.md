@@ -120,24 +120,25 @@ To shut out an admin:
 **For each entry as it arrives,** given the engagement's plan and totals and any entry that already has its reference (src/sampling.stet and src/ledger.stet):
 - A new entry whose amount is at least the interval is selected.
 - It holds exactly as many points as there are numbers start + k·interval in its stretch, and is selected just when it holds one. Its first and last points are the right ones.
-- It begins at the cent after the running total, which then grows by exactly its amount. It's refused only if it's new and the ledger is closed or the total would overflow, or if its reference has another amount or description.
+- It begins at the cent after the running total, which then grows by exactly its amount.
+- A new entry is refused only if the ledger is closed or the total would overflow. One that's sent again is refused only if its amount or description differs.
 - Its place depends only on the plan, the totals before it and its amount.
 - An entry that already has a place is neither changed nor counted again, and no batch is placed that has a reference twice.
 - The rows that are handed back to be saved have that place and those totals, with the amount and description that were sent.
 
-**For a closing** (src/ledger.stet): it's accepted just when its figure is the running total. The first records who closed the ledger, and a repeat or a refusal changes nothing.
+**For a closing by the lead** (src/ledger.stet): it's accepted just when its figure is the running total. The first records who closed the ledger, and a repeat or a refusal changes nothing.
 
-**For a whole ledger,** after any arrivals and closings in any order, including repeats and refusals (src/whole_ledger.stet): the totals are the sums of the entries, no two entries share a position or a cent, each holds its points, and every entry that was accepted still has the place that it was given. If a closing was accepted, the ledger is still closed, and its total is that control total. This runs the real placing and closing code on entries in memory, one at a time.
+**For a whole ledger,** after any arrivals and closings in any order, including repeats and refusals (src/whole_ledger.stet): the totals are the sums of the entries, no two entries share a position or a cent, each holds its points, and every entry that was accepted still has the place that it was given. If a closing was accepted, the ledger is still closed, and its total is that control total. This runs the real placing and closing code on entries in memory, one at a time and not in batches.
 
 **For a new engagement** (src/engagements.stet): a start that's given is kept, if it's within the interval. One that's left out is drawn once, and every start from 1 to the interval is as likely, if Stet's random numbers are fair. The row that's handed over to be saved has that plan, who set it and whether it was drawn.
 
-**For an evaluation,** given the interval, the total, `trivial_cents`, and each selected entry's amount and audited amount (src/projection.stet and src/whole_sample.stet):
+**For an evaluation's arithmetic,** given the interval, the total, `trivial_cents`, `tolerable_cents`, and each selected entry's amount and audited amount (src/projection.stet and src/whole_sample.stet):
 - Each figure is exactly what's defined above, for the factors that it's given. That those are the right F(k) is only tested.
-- It's refused just when there are over 1,000 projections, or the understatements pass 2^63 − 1.
+- The arithmetic refuses just when there are over 1,000 projections, or the understatements pass 2^63 − 1.
 - Found ≤ projected ≤ upper limit.
 - Lowering any audited amounts never lowers the upper limit, though it may lead to a refusal for too many projections.
-- With a `trivial_cents` of 0, nothing is trivial, and no figure is raised to `found_cents`.
-- Of two evaluations that differ only in `trivial_cents`, both have the same found and understated figures, and the higher threshold never has the higher upper limit.
+- With a `trivial_cents` of 0, nothing is trivial, so every overstatement counts in full.
+- Raising `trivial_cents` never raises the upper limit, and never changes `found_cents` or `understated_cents`.
 
 These proofs stop at the database, and at the request and the reply. They don't cover locking, loading or saving rows, any SQL, or reading and writing JSON and CSV.
 
@@ -158,10 +159,11 @@ These checks don't cover accounts or who is chosen for a team, so a program that
 A download or an evaluation counts its rows, and fails if they aren't as many as the engagement's `selected_count`.
 
 ### Only tested
-- Locking, loading and saving, and so that valid entries get in across servers, crashes and retries, and that a batch stays together. That's tested with simulated faults, and with three real servers of which one is killed.
+- Locking, loading and saving, and so that valid entries get in across servers, crashes and retries, that a batch stays together, and that a refused batch saves nothing. That's tested with simulated faults, and with three real servers of which one is killed.
 - That only the lead closes a ledger, that a closing and a batch take turns, and that of two rival corrections one is accepted and the other gets 409. The races are tested in simulation and across real servers.
 - Which findings are accepted, repeated or refused.
 - That an evaluation waits for the closing and for every finding, and reads each selected entry's latest one, all at one moment.
+- That the proved arithmetic is handed each of those findings once, with the engagement's interval and total and the values in the request.
 - That `trivial_cents` is 0 if it's left out, and which values get 400.
 - The factors. All 50,050 are compared with those that slow/factors.py works out to 50 digits.
 - That the database's checks refuse what's listed above.
