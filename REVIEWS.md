@@ -38,3 +38,45 @@ README.md or NOTES.md names each of these gaps, so none is counted as a bug. Eac
 - Odd numbers, repeated and misspelled JSON fields, odd queries and page tokens, 49 odd texts through the lists and the download, and 31 odd auditors' names.
 - An outsider, an admin and a stranger, on an engagement that exists and one that doesn't, and a removed teammate. The two 404s took about as long.
 - By hand in SQL: truncating, deleting a finding, and reopening or adding to a closed ledger. Each was refused.
+
+## 2027-01-07, second review, at de55210
+One more bug, which is slowness that ends in refused batches. No wrong answer, lost data or panic was seen. The code hasn't changed since the first review, so its bug is still open.
+
+### Bug: a new ledger takes minutes to send, and batches get 503, in a database that has earlier ones
+The first review timed reading a new ledger. This is writing one, and it needs a far smaller database.
+
+**Input,** on Postgres 15 with autovacuum on, and with no SQL by hand:
+1. In an empty database, create four engagements with interval 10,000 and start 1. Send each 400,000 entries of 1,000 cents, named INV-0, INV-1 and so on, in batches of 1,000.
+2. Wait two minutes, in which autovacuum analyzes `entry`.
+3. Create a fifth like them, and send it 150,000 entries in the same way, one batch at a time.
+4. Send it one more batch, and then eight at once, as a team would.
+
+**Right answer:** about 0.3 s a batch, however many came before, as in step 1. So step 3 takes under a minute, and all of step 4 is accepted within 3 s. Streaming a large ledger from several senders is the job that SPEC.md describes.
+
+**What it did:** each batch was slower than the last, so step 3 took 605 s. In step 4, five of the eight waited 30 s and got 503 "it can't be done now". Those saved nothing, and the totals stayed right.
+
+| Request | As found | After a manual `analyze entry` |
+|-|-|-|
+| The first batch | 0.35 s | |
+| A batch after 50,000 entries | 2.3 s | |
+| A batch after 150,000 | 7.3 s | 0.36 s |
+| Eight batches at once | three accepted, five 503 | all accepted in 2.5 s |
+
+It was about five times worse in another database of 1.6 million entries, all selected and with findings, which had also been analyzed by hand. There a new ledger's first 36,000 entries took 205 s, and a batch took up to 11.6 s. It didn't show with 100,000 earlier entries or fewer, or in recording findings or evaluating.
+
+### For the owner to decide
+None of these is counted as a bug. Each was tried.
+- **A disabled auditor can be added to a team, and is listed like anyone else.** The lead gets 204. So a lead can follow README.md's advice to have a second person, and still be the only one who can get in. Should that get 409 `is_disabled`, as a handover does, or should the list say who is disabled?
+- **Whoever can write to the database can give a seat to someone who hasn't joined,** by changing an existing seat's `who`, though adding such a seat is refused. Whoever then joined under that name read the engagement. Renaming the auditor who set a plan isn't refused either.
+- **A hugely understated ledger is acceptable,** as README.md warns. One of 10,000 cents had `understated_cents` of 9,999,999,000, and `is_acceptable` true.
+- **A session that's in use can be the one that a 21st sign-in ends,** though NOTES.md says it's the one used longest ago. That happened when all 21 were seconds apart, and not after 75 s of use. It could stop a sender whose team's jobs all sign in under one name.
+
+### What else was tried
+- Starting five servers at once on an empty database, killing one at 20 moments of its first start, and restoring a `pg_dump`.
+- Upgrading from 2678e68 while that build was taking entries. Each was counted once, and the old build couldn't add to a closed ledger.
+- Nine other database settings, such as its time zone, date style, client encoding and default isolation. Only the C collation was tried.
+- 200 senders on one engagement while a bystander read another, a server frozen with the lock held, and a lead retrying the closing while the team sent.
+- Disabling an auditor during an upload and while their batch waited, and cutting off a download over HTTP/1.0 and 1.1.
+- Races to invite, to join and to change a password, odd passwords, and a stranger guessing one.
+- `Idempotency-Key` on team changes, and replayed after a handover or a removal.
+- Empty batches and ledgers, paging through 450 engagements, and full pages of the longest text with 60 revisions of each finding. The log held no password, token or reference.
