@@ -20,8 +20,8 @@ servers = []
 token = None
 
 
-def start(port):
-    settings = {"PORT": str(port), "ADMIN_NAME": ADMIN["name"], "ADMIN_PASSWORD": ADMIN["password"]}
+def start(port, **settings):
+    settings |= {"PORT": str(port), "ADMIN_NAME": ADMIN["name"], "ADMIN_PASSWORD": ADMIN["password"]}
     with open(f"{port}.log", "w") as log:
         servers.append(subprocess.Popen([os.environ["PROGRAM"]], env={**os.environ, **settings}, stderr=log))
     while servers[-1].poll() is None:
@@ -302,19 +302,20 @@ def test_largest_batch():
     assert [entry["finding"] for entry in read_all(f"{path}/selection")] == listed
 
 
-try:
-    for port in PORTS:
-        start(port)
-    token = call(PORTS[0], "POST", "/login", ADMIN)["token"]
-    for test in [
-        test_largest_batch, test_most_misstatements, test_trivial_misstatements,
-        test_evaluating_during_corrections, test_racing_to_close_and_correct,
-        test_racing_for_the_lead, test_racing_servers,
-    ]:
-        began = time.monotonic()
-        test()
-        print(f"{test.__name__} passed in {time.monotonic() - began:.1f} s")
-finally:
-    for server in servers:
-        server.kill()
-        server.wait()
+if __name__ == "__main__":
+    try:
+        for port in PORTS:
+            start(port)
+        token = call(PORTS[0], "POST", "/login", ADMIN)["token"]
+        for test in [
+            test_largest_batch, test_most_misstatements, test_trivial_misstatements,
+            test_evaluating_during_corrections, test_racing_to_close_and_correct,
+            test_racing_for_the_lead, test_racing_servers,
+        ]:
+            began = time.monotonic()
+            test()
+            print(f"{test.__name__} passed in {time.monotonic() - began:.1f} s")
+    finally:
+        for server in servers:
+            server.kill()
+            server.wait()
