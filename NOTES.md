@@ -18,6 +18,7 @@
 12. With `trivial_cents` left out or 0, nothing is trivial, so it changes no figure or refusal.
 13. `trivial_cents` never changes `found_cents` or `understated_cents`.
 14. Raising `trivial_cents` never raises the upper limit.
+15. Sending or reading a ledger takes about as long in an old database as in a new one, with no upkeep by hand. A batch's or a page's time doesn't grow with the ledger, and a download's grows only in step with its rows.
 
 ## Other rules
 - The start is from 1 to the interval, since a later one could miss a large first entry. The lead may give it, and otherwise the service draws it. The team sees it, since the sample needn't resist its own auditors.

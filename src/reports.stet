@@ -40,9 +40,7 @@ fn with_names(entries: sql.Rows<Entries>) -> sql.Rows<Entry> {
     """
 }
 
-fn selection(caller: Teammate) -> sql.Rows<Entry> {
-  with_names(access.entries(caller).where("selected"))
-}
+fn selection(caller: Teammate) -> sql.Rows<Entries> { access.entries(caller).where("selected") }
 
 type Paging = owned.Wanted<1_000>
 
@@ -55,7 +53,8 @@ fn list_entries(caller: Teammate, edit tx: Tx, paging: Paging) -> Page<Listed> {
 }
 
 fn list_selection(caller: Teammate, edit tx: Tx, paging: Paging) -> Page<Listed> {
-  with_findings(edit tx, caller, tx.page<Entry>(selection(caller), "position", paging.page()))
+  page = tx.page<Entry>(with_names(selection(caller)), "position", paging.page())
+  with_findings(edit tx, caller, page)
 }
 
 fn with_findings(edit tx: Tx, caller: Teammate, page: Page<Entry>) -> Page<Listed> {
@@ -82,7 +81,9 @@ data SheetRow is csv.Csv {
   interval_cents: Int,
 }
 
-fn Entry.to_sheet_row(self, interval_cents: Int) -> SheetRow {
+data Selected is Row { reference: Text, description: Text, place: Placement }
+
+fn Selected.to_sheet_row(self, interval_cents: Int) -> SheetRow {
   SheetRow {
     position: @place.position,
     reference: @reference,
@@ -141,11 +142,15 @@ fn download_selection(caller: Teammate, edit out: http.Stream) {
 }
 
 // Returns the next few selected entries after the position `after`, up to the position `last`.
-fn selected_between(edit reader: Teammate, after: Int, last: Int) -> List<Entry> {
+//
+// A transaction would queue behind senders, so this can't use database.plan_for_any_ledger. Told
+// the limit, Postgres may expect fewer rows than that, and sort the rest of the ledger. With the
+// limit in a subquery it expects to stop early, and with no join it has only the index to follow.
+fn selected_between(edit reader: Teammate, after: Int, last: Int) -> List<Selected> {
   tasks.limit_waits(30s, () => {
-    access.read_in_any_role(edit reader, admitted => db.all<Entry>("""
+    access.read_in_any_role(edit reader, admitted => db.all<Selected>("""
       select * from {selection(admitted)} entry where position > {after} and position <= {last}
-      order by position limit 500
+      order by position limit (select 500)
       """))
   })
 }
