@@ -45,10 +45,14 @@ fn list(caller: Teammate, edit tx: Tx, paging: owned.Wanted<1_000>) -> Page<Find
 }
 
 // Returns the latest finding for each of these positions that has one.
+//
+// A lateral subquery with a limit is looked up once for each position. Given `= any` or a join,
+// Postgres may read all of the engagement's rows instead.
 pub fn latest(edit tx: Tx, caller: Teammate, positions: [Int]) -> Map<Int, Finding> {
   found = tx.all<Finding>("""
-    select distinct on (position) * from {with_names(caller)} finding
-    where position = any({positions}) order by position, revision desc
+    select latest.* from unnest({positions}::bigint[]) wanted (position), lateral (
+      select * from {with_names(caller)} finding
+      where finding.position = wanted.position order by revision desc limit 1) latest
     """)
   Map.of(found, finding => (finding.position, finding))
 }
@@ -73,7 +77,9 @@ fn record(caller: Teammate, edit tx: Tx, fieldwork: Fieldwork) {
 
   positions = sent.map(new => new.position)
   selected = Set.of(tx.all<Int>("""
-    select position from {access.entries(caller)} where selected and position = any({positions})
+    select found.position from unnest({positions}::bigint[]) wanted (position), lateral (
+      select position from {access.entries(caller)} entry
+      where selected and entry.position = wanted.position limit 1) found
     """))
   current = latest(edit tx, caller, positions)
   saved = saved_revisions(edit tx, caller, sent)
@@ -112,9 +118,10 @@ fn refuse_repeated_positions(sent: [NewFinding]) {
 fn saved_revisions(edit tx: Tx, caller: Teammate, sent: [NewFinding]) -> Map<Int, NewFinding> {
   (positions, revisions) = (sent.map(new => new.position), sent.map(new => new.revision))
   found = tx.all<NewFinding>("""
-    select position, revision, audited_cents, note from {access.findings(caller)}
-    where position = any({positions})
-      and (position, revision) in (select * from unnest({positions}::bigint[], {revisions}::bigint[]))
+    select saved.*
+    from unnest({positions}::bigint[], {revisions}::bigint[]) wanted (position, revision), lateral (
+      select position, revision, audited_cents, note from {access.findings(caller)} finding
+      where finding.position = wanted.position and finding.revision = wanted.revision limit 1) saved
     """)
   Map.of(found, finding => (finding.position, finding))
 }
