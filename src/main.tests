@@ -1466,6 +1466,22 @@ test "no threshold makes a ledger acceptable once more than the tolerable amount
   })
 }
 
+test "no threshold makes a wholly false ledger acceptable" {
+  set_time_limit(2m)
+  with_server(() => {
+    ann = new_auditor("ann")
+
+    // Like test/servers.py's ledger of 20,000, this has 100 selected, each of them worth nothing.
+    path = new_audited(ann, 5_000, List.filled(1_000, 500), List.filled(100, 0))
+    worthless = [50_000, 50_000, 500_000, 0, 100]
+    expect_evaluation(evaluate_over("500", ann, path, 50_000), worthless, acceptable: false)
+
+    // With no threshold, these five would project to 5,000, which is over the cap.
+    capped = new_audited(ann, 1_000, List.filled(41, 100), List.filled(5, 0))
+    expect figures_and_count(evaluate_over("100", ann, capped)) == [500, 500, 4_100, 0, 5]
+  })
+}
+
 // ## Several senders, and failures
 
 // Checks all that's saved against a walk through the sampling points, in the order assigned.

@@ -233,9 +233,9 @@ def test_racing_to_close_and_correct():
             assert [finding["audited_cents"] for finding in read_all(f"{path}/findings")] == [0, cents_of[204]]
 
 
-def new_audited(amounts, findings):
-    """Closes a ledger whose interval is 1,000 and whose start is 1, and records its findings."""
-    path = new_engagement(interval=1_000, start=1)
+def new_audited(amounts, findings, interval=1_000):
+    """Closes a ledger whose start is 1, and records its findings."""
+    path = new_engagement(interval=interval, start=1)
     entries = [{"reference": str(n), "amount_cents": amount} for n, amount in enumerate(amounts)]
     for at in range(0, len(entries), 1_000):
         send(PORTS[0], path, entries[at:at + 1_000])
@@ -260,9 +260,25 @@ def test_trivial_misstatements():
     evaluation = new_audited([100] * 20_000, findings) + "/evaluation?confidence=95&tolerable_cents=0"
     assert outcome(*request(PORTS[0], "GET", evaluation)) == "too_many_misstatements"
     assert call(PORTS[0], "GET", f"{evaluation}&trivial_cents=1") == {
-        "found_cents": 2_500, "projected_cents": 10_000, "upper_limit_cents": 16_970,
+        "found_cents": 2_500, "projected_cents": 10_000, "upper_limit_cents": 25_000,
         "understated_cents": 0, "trivial_count": 1_500, "is_acceptable": False,
     }
+
+
+def test_wholly_false_ledger():
+    findings = [{"position": 200 * n + 1, "audited_cents": 0} for n in range(100)]
+    path = new_audited([500] * 20_000, findings, interval=100_000)
+
+    def evaluation():
+        query = "confidence=95&tolerable_cents=300000&trivial_cents=500"
+        return list(call(PORTS[0], "GET", f"{path}/evaluation?{query}").values())
+
+    assert evaluation() == [50_000, 50_000, 10_000_000, 0, 100, False]
+    corrections = [{**finding, "audited_cents": 500, "revision": 2} for finding in findings[3:]]
+    assert record(PORTS[1], path, corrections) == 204
+    assert evaluation() == [1_500, 1_500, 300_000, 0, 3, True]
+    assert record(PORTS[1], path, [{**findings[3], "audited_cents": 499, "revision": 3}]) == 204
+    assert evaluation() == [1_501, 1_501, 300_200, 0, 4, False]
 
 
 def test_evaluating_during_corrections():
@@ -309,7 +325,7 @@ if __name__ == "__main__":
         token = call(PORTS[0], "POST", "/login", ADMIN)["token"]
         for test in [
             test_largest_batch, test_most_misstatements, test_trivial_misstatements,
-            test_evaluating_during_corrections, test_racing_to_close_and_correct,
+            test_wholly_false_ledger, test_evaluating_during_corrections, test_racing_to_close_and_correct,
             test_racing_for_the_lead, test_racing_servers,
         ]:
             began = time.monotonic()
