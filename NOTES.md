@@ -1,8 +1,5 @@
 # Notes
 
-## Open question
-**May `trivial_cents` take the projected figure or the upper limit below `found_cents`?** A trivial overstatement is found, but is meant to add nothing to either. So a sample whose only overstatement is a trivial 50 cents would have 50 found and 0 projected, against rule 11, and enough of them could make a ledger acceptable though more than the tolerable amount was found. Until the owner says otherwise, rule 11 wins: a figure that would be below `found_cents` is `found_cents`, and `is_acceptable` goes by that limit.
-
 ## Rules that must always hold
 1. An entry whose amount is at least the interval is always selected.
 2. An entry that covers cents c+1 to c+a holds exactly the sampling points start + k·interval in that range, and is selected if it holds any.
@@ -14,11 +11,12 @@
 8. An engagement always has exactly one lead, who is on its team, however requests interleave across servers.
 9. A closed engagement's total is the control total that closed it, for good, however requests interleave across servers.
 10. A saved finding is never changed or lost, so of two rival corrections only one is accepted.
-11. Found ≤ projected ≤ upper limit, and lowering an audited amount never lowers the upper limit.
+11. Found ≤ projected ≤ upper limit, so a projected figure that would be below `found_cents` is `found_cents`. Lowering an audited amount never lowers the upper limit, so raising one never raises it.
 12. With `trivial_cents` left out or 0, nothing is trivial, so it changes no figure or refusal.
 13. `trivial_cents` never changes `found_cents` or `understated_cents`.
 14. Raising `trivial_cents` never raises the upper limit.
 15. Sending or reading a ledger takes about as long in an old database as in a new one, with no upkeep by hand. A batch's or a page's time doesn't grow with the ledger, and a download's grows only in step with its rows.
+16. The upper limit is never below what's projected with no threshold, cap included, however many overstatements are trivial.
 
 ## Other rules
 - The start is from 1 to the interval, since a later one could miss a large first entry. The lead may give it, and otherwise the service draws it. The team sees it, since the sample needn't resist its own auditors.

@@ -116,8 +116,11 @@ fn plain_figures(
   // Rule 11 outranks passing over what's trivial.
   raised =
     capped.map(cents => if counted.size < overstated.size { max(cents, found) } else { cents })
+
+  // The limit is never below what's projected with no threshold.
+  least = if trivial == 0 { 0 } else { plain_figures(interval, unselected, selected, 0, f)[1] }
   understated = selected.sum(entry => max(entry.1 - entry.0, 0))
-  [found, raised[0], raised[1], understated, overstated.size - counted.size]
+  [found, raised[0], max(raised[1], least), understated, overstated.size - counted.size]
 }
 
 fn rounded_up(dividend: Integer, divisor: Int) -> Integer {

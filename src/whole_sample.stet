@@ -1,5 +1,5 @@
 // The proofs that lowering an audited amount never lowers the upper limit, and of what a threshold
-// may change, from rules 11, 13 and 14 of NOTES.md. The server never runs this.
+// may change, from rules 11, 13, 14 and 16 of NOTES.md. The server never runs this.
 part of projection
 
 // A selected entry, with its audited amount before and after a correction, if it has one.
@@ -71,6 +71,38 @@ pub fn raising_the_threshold(
       and second.understated_cents == first.understated_cents
       and second.upper_limit_cents <= first.upper_limit_cents
   )
+}
+
+// Returns a sample's upper limit, with any threshold.
+pub fn limit_covers_the_sample(
+  interval: PositiveCents,
+  total: Cents,
+  trivial: Cents,
+  factors: Factors,
+  sample: [Examined],
+) -> ProofOnly<Int> {
+  // It's never below what's projected with no threshold, whose cap is all that wasn't vouched for.
+  spec cap = total - sample.sum(entry => min(entry.amount, entry.audited))
+  claim if succeeds {
+    result >= min(sample.sum(entry => in_full(interval, entry)), cap)
+  }
+
+  // A sample of worthless entries condemns all the cents that it stands for.
+  claim if succeeds and sample.all(entry => entry.amount > 0 and entry.audited == 0) {
+    result >= min(sample.size * interval, total)
+  }
+
+  var tally = Tally(interval, total, trivial)
+  for entry in sample { tally.add(entry.amount, entry.audited) }
+  evaluation = tally.evaluate(factors, 0)
+  proof_only(evaluation.upper_limit_cents)
+}
+
+// What an entry adds to the projected figure when there's no threshold.
+spec fn in_full(interval: Int, entry: Examined) -> Int {
+  over = max(entry.amount - entry.audited, 0)
+  if over == 0 or entry.amount >= interval { return over }
+  (over * interval).ceil_div(entry.amount)
 }
 
 // How many of the projections are at least this large. Sorting doesn't change that.
