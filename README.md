@@ -99,9 +99,9 @@ F(k) is the smallest multiple of 0.01 that, as a Poisson mean, makes k or fewer 
 | `trivial_count` | How many entries have a trivial overstatement. |
 | `is_acceptable` | Whether the upper limit is at most `tolerable_cents`. |
 
-Only unselected entries can hide more, so the projected figure and the upper limit are capped at `found_cents` plus those entries' amounts. Neither is ever below `found_cents`: if passing over trivial overstatements would take one below that, it's `found_cents`.
+Only unselected entries can hide more, so the projected figure and the upper limit are capped at `found_cents` plus those entries' amounts. Passing over trivial overstatements never takes the projected figure below `found_cents`, or the upper limit below what the projected figure would be with no threshold, cap included. If it would, the figure is raised to that, however many are trivial, and `is_acceptable` goes by the raised limit.
 
-**The upper limit allows nothing for trivial overstatements in the unselected entries.** Many small ones can add up, so choose a threshold at which even their total wouldn't matter.
+**The upper limit still allows nothing for sampling risk in trivial overstatements.** It covers what they project to, but the ledger may hold more of them than the sample suggests. So with a threshold, the limit may not have the confidence that was asked for. If many are trivial, evaluate without one too.
 
 **Understatement isn't projected,** and offsets nothing. An entry that's too small is less likely to be selected, and one that's missing never is, so an acceptable result says nothing about how far the ledger is understated.
 
@@ -136,7 +136,8 @@ To shut out an admin:
 - Each figure is exactly what's defined above, for the factors that it's given. That those are the right F(k) is only tested.
 - The arithmetic refuses just when there are over 1,000 projections, or the understatements pass 2^63 − 1.
 - Found ≤ projected ≤ upper limit.
-- Lowering any audited amounts never lowers the upper limit, though it may lead to a refusal for too many projections.
+- The upper limit is never below what's projected with no threshold, however many overstatements are trivial. If every selected entry is worthless, it's at least an interval for each, or else the whole total.
+- Lowering any audited amounts never lowers the upper limit, though it may lead to a refusal for too many projections. So raising them never raises it.
 - With a `trivial_cents` of 0, nothing is trivial, so every overstatement counts in full.
 - Raising `trivial_cents` never raises the upper limit, and never changes `found_cents` or `understated_cents`.
 

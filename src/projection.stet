@@ -21,16 +21,18 @@ pub type Refusal = too_many_misstatements | total_too_large
 // The findings so far. Once it has every selected entry, what's unexamined is the unselected ones.
 pub type Tally {
   interval_cents: PositiveCents,
-  trivial_cents: Cents,  // An overstatement of at most this is found, but counts for nothing else.
+  trivial_cents: Cents,  // An overstatement of at most this is found, but has no projection.
   unexamined_cents: Cents,
   found_cents: Cents = 0,
   large_cents: Cents = 0,  // The overstatements of entries of at least the interval.
   projections: List<Cents> = [],
+  in_full_cents: i128 = 0,  // What would be projected with no threshold, before the cap.
   understated_cents: i128 = 0,
   trivial_count: Int = 0,
 }
   claim @large_cents <= @found_cents
-  claim if @trivial_count == 0 { @found_cents <= @large_cents + @projections.sum() }
+  claim @found_cents <= @in_full_cents
+  claim if @trivial_count == 0 { @in_full_cents == @large_cents + @projections.sum() }
   claim @trivial_count >= 0 and if @trivial_cents == 0 { @trivial_count == 0 }
   claim every projection in @projections { projection <= @interval_cents }
 
@@ -38,6 +40,7 @@ pub fn Tally.new(interval_cents: PositiveCents, total_cents: Cents, trivial_cent
   claim result.interval_cents == interval_cents and result.unexamined_cents == total_cents
   claim result.found_cents == 0 and result.understated_cents == 0 and result.projections.is_empty()
   claim result.trivial_cents == trivial_cents and result.trivial_count == 0
+  claim result.in_full_cents == 0
 
   Tally { interval_cents, trivial_cents, unexamined_cents: total_cents }
 }
@@ -53,6 +56,9 @@ pub fn Tally.add(edit self, amount: Cents, audited: Cents) {
   claim @understated_cents == old @understated_cents + max(audited - amount, 0)
   claim @trivial_count == old @trivial_count + if is_trivial { 1 } else { 0 }
   claim @large_cents == old @large_cents + if is_large and not is_trivial { over } else { 0 }
+  claim @in_full_cents
+    == old @in_full_cents
+      + if is_large or over == 0 { over } else { (over * @interval_cents).ceil_div(amount) }
   claim if is_large or is_trivial or over == 0 {
     @projections == old @projections
   } else {
@@ -66,13 +72,20 @@ pub fn Tally.add(edit self, amount: Cents, audited: Cents) {
   }
 
   overstatement = amount - audited
+  projection = if amount >= @interval_cents {
+    overstatement
+  } else {
+    Int(divide_up(i128(overstatement) * @interval_cents, amount))
+  }
+
   @found_cents += overstatement
+  @in_full_cents += projection
   if overstatement <= @trivial_cents {
     @trivial_count += 1
   } else if amount >= @interval_cents {
     @large_cents += overstatement
   } else {
-    @projections.push(Int(divide_up(i128(overstatement) * @interval_cents, amount)))
+    @projections.push(projection)
   }
 }
 
@@ -86,8 +99,9 @@ spec fn bound(f: [Int], interval: Int, p: [Int]) -> Int {
 pub fn Tally.evaluate(self, factors: Factors, tolerable_cents: Cents) -> Evaluation {
   spec most = @found_cents + @unexamined_cents
 
-  // Only a trivial overstatement can make a figure need raising to what was found.
+  // Only a trivial overstatement can make a figure need raising.
   spec least = if @trivial_count > 0 { @found_cents } else { 0 }
+  spec least_limit = if @trivial_count > 0 { min(@in_full_cents, most) } else { 0 }
   claim fails == (@projections.size > 1_000 or @understated_cents > Int.max_value())
   claim if succeeds {
     result.found_cents == @found_cents
@@ -99,7 +113,7 @@ pub fn Tally.evaluate(self, factors: Factors, tolerable_cents: Cents) -> Evaluat
 
   claim if succeeds {
     hundredths = bound(factors.hundredths, @interval_cents, largest_first(@projections))
-    result.upper_limit_cents == max(min(@large_cents + hundredths.ceil_div(100), most), least)
+    result.upper_limit_cents == max(min(@large_cents + hundredths.ceil_div(100), most), least_limit)
   }
 
   // The limit never promises less than the sample has already shown.
@@ -128,9 +142,10 @@ pub fn Tally.evaluate(self, factors: Factors, tolerable_cents: Cents) -> Evaluat
   // Int.
   cap = i128(@found_cents) + @unexamined_cents
 
-  // Passing over trivial overstatements never takes a figure below what was found (rule 11).
+  // Passing over trivial overstatements never takes the projected figure below what was found (rule
+  // 11), or the limit below what they'd project to (rule 16).
   projected_cents = max(Int(min(projected, cap)), @found_cents)
-  upper_limit_cents = max(Int(min(@large_cents + divide_up(hundredths, 100), cap)), @found_cents)
+  upper_limit_cents = Int(min(max(@large_cents + divide_up(hundredths, 100), @in_full_cents), cap))
   Evaluation {
     found_cents: @found_cents,
     projected_cents,

@@ -64,7 +64,7 @@ test "an overstatement is trivial by its own size, and otherwise counts in full"
 test "a trivial overstatement isn't one of the 1,000" {
   trivial = List.filled(1_001, (2, 1))
   expect at_95(10, most, trivial + List.filled(1_000, (2, 0)), trivial: 1)
-    == [3_001, 10_000, 10_537, 0]
+    == [3_001, 10_000, 15_005, 0]
   expect at_95(
     10,
     most,

@@ -19,6 +19,7 @@ pub fn limit_never_falls(
   for entry in sample {
     invariant before.unexamined_cents == after.unexamined_cents
     invariant before.found_cents <= after.found_cents and before.large_cents <= after.large_cents
+    invariant before.in_full_cents <= after.in_full_cents
     invariant every cents: Int {
       reaching(before.projections, cents) <= reaching(after.projections, cents)
     }
@@ -53,6 +54,7 @@ pub fn raising_the_threshold(
   for entry in sample {
     invariant after.unexamined_cents == before.unexamined_cents
     invariant after.found_cents == before.found_cents and after.large_cents <= before.large_cents
+    invariant after.in_full_cents == before.in_full_cents
     invariant every cents: Int {
       reaching(after.projections, cents) <= reaching(before.projections, cents)
     }
@@ -93,7 +95,17 @@ pub fn limit_covers_the_sample(
   }
 
   var tally = Tally(interval, total, trivial)
-  for entry in sample { tally.add(entry.amount, entry.audited) }
+  for at, entry in sample {
+    invariant tally.in_full_cents == sample[..at].sum(done => in_full(interval, done))
+    invariant tally.found_cents + tally.unexamined_cents
+      == total - sample[..at].sum(done => min(done.amount, done.audited))
+    invariant if sample.all(one => one.amount > 0 and one.audited == 0) {
+      tally.in_full_cents >= at * interval and tally.found_cents + tally.unexamined_cents == total
+    }
+
+    tally.add(entry.amount, entry.audited)
+  }
+
   evaluation = tally.evaluate(factors, 0)
   proof_only(evaluation.upper_limit_cents)
 }
