@@ -242,7 +242,8 @@ test "only the lead changes the team, and stays on it" {
     expect ann.put("{path}/team/ann", "").status() == 204
     expect ann.delete("{path}/team/ann").status() == 409
     expect bo.get("{path}/team").json_at("items")
-      == `[{"name":"ann","role":"lead"},{"name":"bo","role":"member"}]`
+      == `[{"name":"ann","role":"lead","is_disabled":false},`
+        + `{"name":"bo","role":"member","is_disabled":false}]`
 
     expect ann.delete("{path}/team/bo").status() == 204
     expect bo.get(path).status() == 404 and bo.get("/engagements").int_at("items.size") == 0
@@ -285,6 +286,33 @@ test "a name that hasn't joined can't be added, so its next holder inherits no s
     bo = new_auditor("Bo")
     expect bo.get(path).status() == 404
     expect ann.put("{path}/team/Bo", "").status() == 204 and bo.get(path).status() == 200
+  })
+}
+
+test "a disabled auditor can't be added, and one who has a seat keeps it and is marked" {
+  with_server(() => {
+    (ann, admin, outsider) = (new_auditor("ann"), log_in("admin"), new_auditor("dee"))
+    path = new_engagement(ann, 100, 30)
+    bob = new_teammate(ann, path, "bob")
+    _ = (new_teammate(ann, path, "fay"), new_auditor("cy"), invite(admin, "gus"))
+    for name in ["fay", "cy", "gus"] {
+      expect admin.post("/auditors/{name}/disable", "").status() == 204
+      expect bob.put("{path}/team/{name}", "").status() == 403
+      expect outsider.put("{path}/team/{name}", "").status() == 404
+    }
+
+    for name in ["cy", "fay"] {
+      expect is_conflict(ann.put("{path}/team/{name}", ""), "is_disabled")
+    }
+
+    expect is_conflict(ann.put("{path}/team/gus", ""), "not_joined")
+    expect bob.get("{path}/team").json_at("items")
+      == `[{"name":"ann","role":"lead","is_disabled":false},`
+        + `{"name":"bob","role":"member","is_disabled":false},`
+        + `{"name":"fay","role":"member","is_disabled":true}]`
+
+    expect ann.delete("{path}/team/fay").status() == 204
+    expect team_of(ann, path) == "ann lead, bob member"
   })
 }
 
@@ -2181,7 +2209,8 @@ test "a team carries on as it is when its lead is disabled" {
     expect references_in(bo.get("{path}/selection")) == ["a", "b"]
     expect bo.delete("{path}/team/ann").status() == 403
     expect admin.put("{path}/team/admin", "").status() == 404
-    expect bo.get("{path}/team").body == team and bo.get(path).text_at("set_by") == "ann"
+    marked = team.replace(`"lead","is_disabled":false`, `"lead","is_disabled":true`)
+    expect bo.get("{path}/team").body == marked and bo.get(path).text_at("set_by") == "ann"
   })
 }
 
