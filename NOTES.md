@@ -7,7 +7,7 @@
 4. The selection depends only on the order in which entries were assigned, never on which server received them.
 5. Nobody can change the interval, the start, the record of who set them, or an entry that has its place.
 6. Only an engagement's team can see it or add to it.
-7. A new seat goes only to someone who has already joined, and only by the lead's choice.
+7. A new seat goes only to someone who has already joined and isn't disabled, and only by the lead's choice.
 8. An engagement always has exactly one lead, who is on its team, however requests interleave across servers.
 9. A closed engagement's total is the control total that closed it, for good, however requests interleave across servers.
 10. A saved finding is never changed or lost, so of two rival corrections only one is accepted.
@@ -40,6 +40,7 @@
 - Like any other amount, `trivial_cents` can reach 2^63 − 1. One that's larger, or empty, gets 400, which comes before any 409.
 - Whoever creates an engagement is its first lead. The lead chooses the team, and can't leave it (409 `is_lead`).
 - Adding a name that's invited but hasn't joined gets 409 `not_joined`, and reserves nothing. Only the lead is told that. An upgrade drops the seats that such names hold.
+- Adding a disabled auditor gets 409 `is_disabled` and changes nothing, even if they have a seat already. Only the lead is told that, and a name that never joined still gets `not_joined`. Someone who's disabled keeps their seat until the lead removes them.
 - The lead may hand over to a teammate. While the lead is disabled, any teammate may name the new one, themselves included. Otherwise a teammate gets 403, and an outsider always gets 404.
 - Naming the current lead gets 204 for any teammate and changes nothing, even if that lead is disabled. For a caller who may name a lead, any name that isn't on the team gets 409 `not_on_team`, and a disabled teammate gets 409 `is_disabled`.
 - The old lead stays as an ordinary teammate. A handover doesn't change `set_by` or `set_at`, or interrupt anyone's batch or download.

@@ -460,6 +460,7 @@ fn TeamModel.add(edit self, caller: Person, added: Person) -> Text {
   if caller != @lead { return "403" }
   if not @accounts.has(added) { return "404" }
   if not @joined.has(added) { return "409 not_joined" }
+  if @disabled.has(added) { return "409 is_disabled" }
   @team.push_unique(added)
   "204"
 }
@@ -523,11 +524,23 @@ test "whatever happens to accounts and seats, only those whom a lead chose get i
           reply = name_lead(clients[caller], path, person.name)
           expect outcome(reply) == model.name_lead(caller, person)
         }
-        else => expect outcome(clients[caller].put(seat, "")) == model.add(caller, person)
+        else => {
+          added = clients[caller].put(seat, "")
+          expect outcome(added) == model.add(caller, person)
+          if added.status() == 204 { expect clients[person].get(path).status() == 200 }
+        }
       }
 
       expect outcome(clients[person].get(path)) == model.status_for(person)
-      if model.status_for(other) == "200" { expect team_of(clients[other], path) == model.text() }
+      if model.status_for(other) == "200" {
+        expect team_of(clients[other], path) == model.text()
+
+        // The list says truly who can get in.
+        team = clients[other].get("{path}/team")
+        for i, seated in model.team {
+          expect team.json_at("items.{i}.is_disabled") == "{model.status_for(seated) != "200"}"
+        }
+      }
     }
   })
 }
@@ -1700,9 +1713,10 @@ test "a handover and the removal of its successor take turns, and turn away no b
   })
 }
 
-test "a handover that waits for a batch sees who was disabled meanwhile" {
+test "a handover or an addition that waits for a batch sees who was disabled meanwhile" {
   with_server(() => {
     Audit { admin, ann, path, .. } = new_audit()
+    name = each("cy", "dee")  // Cy is named the lead, or else Dee is added.
     _ = send(ann, path, [("a", 1)])
     (_, _, named) = tasks.all(
       () => hold_commits(4s),
@@ -1713,16 +1727,16 @@ test "a handover that waits for a batch sees who was disabled meanwhile" {
       () => tasks.all(
         () => {
           wait(2s)
-          name_lead(ann, path, "cy")
+          if name == "cy" { name_lead(ann, path, name) } else { ann.put("{path}/team/{name}", "") }
         },
         () => {
           wait(3s)
-          expect admin.post("/auditors/cy/disable", "").status() == 204
+          expect admin.post("/auditors/{name}/disable", "").status() == 204
         },
       ).0,
     )
 
-    expect is_conflict(named, "is_disabled")
+    expect is_conflict(named, "is_disabled") and team_of(ann, path) == "ann lead, cy member"
   })
 }
 
