@@ -69,8 +69,8 @@ Bodies are JSON. Send the token from `/login` as a bearer token.
 | `POST /engagements` | An auditor, who becomes its lead | Takes `name`, `interval_cents` and `start_cents`. Leave the start out to have it drawn. Send an `Idempotency-Key` header to make a retry safe. |
 | `GET /engagements` | An auditor | Lists their engagements. |
 | `GET /engagements/:id` | The team | Shows the plan, who set it and when, the running totals, and `closed_by` and `closed_at`, which are null while it's open. |
-| `GET …/team` | The team | Lists the team. |
-| `PUT …/team/:name`, `DELETE …/team/:name` | The lead | Adds an auditor who has joined, or removes a teammate. |
+| `GET …/team` | The team | Lists the team, each with their `name`, `role` and `is_disabled`. |
+| `PUT …/team/:name`, `DELETE …/team/:name` | The lead | Adds an auditor who has joined and isn't disabled, or removes a teammate. |
 | `PUT …/lead` | The lead, or any teammate while the lead is disabled | Takes the `name` of a teammate, who becomes the lead. It's safe to send again. |
 | `POST …/entries` | The team | Takes up to 1,000 `entries`, each with a `reference`, `amount_cents` and an optional `description`. Returns each one's `place`. It's always safe to send again. |
 | `GET …/entries`, `GET …/selection` | The team | Lists all entries, or the selected ones, in the order they were placed. Each has its latest `finding`, or null. |
@@ -106,7 +106,7 @@ Only unselected entries can hide more, so the projected figure and the upper lim
 **Understatement isn't projected,** and offsets nothing. An entry that's too small is less likely to be selected, and one that's missing never is, so an acceptable result says nothing about how far the ledger is understated.
 
 ## When someone leaves
-**Have a second person on every team.** An engagement whose whole team is disabled stays out of reach, even for an admin.
+**Have a second person on every team,** and check in its list that they aren't disabled. An engagement whose whole team is disabled stays out of reach, even for an admin.
 
 A lead who's leaving hands over with `PUT …/lead`. If they've already gone, or have forgotten their password, an admin disables them, and any teammate then names the new lead.
 
@@ -169,7 +169,7 @@ A download or an evaluation counts its rows, and fails if they aren't as many as
 - The factors. All 50,050 are compared with those that slow/factors.py works out to 50 digits.
 - That the database's checks refuse what's listed above.
 - That only a team can see an engagement or add to it, and that no reply tells an outsider that it exists. How long a reply takes isn't tested.
-- Who may add a teammate or name a new lead, and that handovers take turns. That's tested against a model, with simulated races and faults, and across real servers.
+- Who may add a teammate or name a new lead, that a disabled auditor is refused as either and is marked in the list, and that handovers take turns. That's tested against a model, with simulated races and faults, and across real servers.
 - Which seats an upgrade drops.
 - Signing in, invitations, admins' ranks, the limits on text, and comparing references exactly.
 - What the lists and the download show, that a download is the selection as it was when it began, and that it outlasts a handover but is cut off when its auditor loses access.

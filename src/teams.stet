@@ -6,6 +6,7 @@ import server/db { Tx }
 import server/http
 import server/members { Member }
 import server/members_sql
+import server/row
 import server/verbs { Verbs }
 import ./access { Role, Standing, Teammate }
 import ./auditors
@@ -18,12 +19,13 @@ pub fn add_routes(edit router: http.Router<Text>) {
   router.change_after("PUT /engagements/:engagement/lead", find_successor, hand_over)
 }
 
-data Auditor is Json, Row { name: Text, role: Role }
+data Auditor is Json, Row { name: Text, role: Role, is_disabled: Bool }
 data Team is Json { items: List<Auditor> }
 
 fn list(caller: Teammate, edit tx: Tx) -> Team {
   items = tx.all<Auditor>("""
-    select auditor.name, seat.role from {access.team(caller)} seat
+    select auditor.name, seat.role, standing.is_disabled from {access.team(caller)} seat
+    join {access.standings(caller)} standing on standing.who = seat.who
     join {members_sql.member_names()} auditor on auditor.id = seat.who
     order by seat.n
     """)
@@ -43,6 +45,17 @@ fn add(caller: Teammate, edit tx: Tx, auditor: Member?) {
     insert into {team} (who, role) values ({added.id}, {Role.member})
     on conflict (tenant, who) do nothing
     """)
+
+  // They may have been disabled while this waited for its lock, and only a seat has a standing.
+  // Failing takes the seat back.
+  standing = tx.one<Standing>("select * from {access.standings(caller)} where who = {added.id}")
+  refuse_if_disabled(row.required(standing))
+}
+
+fn refuse_if_disabled(auditor: Standing) {
+  if auditor.is_disabled {
+    fail error.conflict("That auditor is disabled.", code: "is_disabled")
+  }
 }
 
 fn remove(caller: Teammate, edit tx: Tx, auditor: Member?) {
@@ -70,10 +83,7 @@ fn hand_over(caller: Teammate, edit tx: Tx, auditor: Text?) {
   successor = standings.first_where(one => auditor == one.who)
     else fail error.conflict("That auditor isn't on the team.", code: "not_on_team")
 
-  if successor.is_disabled {
-    fail error.conflict("That auditor is disabled.", code: "is_disabled")
-  }
-
+  refuse_if_disabled(successor)
   tx.must_change("update {team} set role = {Role.member} where who = {lead.who}")
   tx.must_change("update {team} set role = {Role.lead} where who = {successor.who}")
 }
