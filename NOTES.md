@@ -49,6 +49,6 @@
 - An admin may disable an admin of lower rank, and otherwise gets 403 `outranked`. A rank is set by `ADMIN_RANK` as the account is created, and never changes. Admins from before that setting have rank 1.
 - Whoever can write to the database is trusted with accounts and teams.
 - An invitation's code works once, within a week, and inviting the same name again replaces it. Whoever holds it, including the admin, could use it first, so a lead should add someone once they say that they're in.
-- A session lasts 30 days. An auditor can have 20, and signing in again ends the one that was used longest ago.
+- A session lasts 30 days. An auditor can have 20, and signing in again ends the one whose use was noted longest ago. Use is noted at sign-in, and then at most once a minute, so one that's in use can end before others that went idle less than a minute before its last request. Senders under one name should share one token.
 - There's no password reset, and a disabled account stays disabled. Invite the person under a new name.
 - Auditors' names that differ only in case, or in how an accent is typed, are one name. It's shown as it was first invited.

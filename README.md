@@ -83,6 +83,11 @@ Bodies are JSON. Send the token from `/login` as a bearer token.
 
 A place covers the cents from `cents_before` + 1 to `cents_before` + `amount_cents`. Its `points` are an interval apart, from `first_point` to `last_point`. Lists of engagements, entries and findings come in pages: pass a page's `next` as `?after=`, and optionally a `limit`.
 
+### Sessions
+**Have senders that work under one name share one token,** instead of each signing in. An auditor can have 20 sessions, and a 21st sign-in ends the one whose use was noted longest ago. Use is noted at sign-in, and then by a request at most once a minute, so it can be up to a minute behind.
+
+A session that's in use can therefore be the one that ends, if the others signed in or were used within a minute of its last request. It outlasts an idle one once it has been used 61 s or more after that one was last used or signed in.
+
 ## The evaluation
 An entry's overstatement is its amount less its latest audited amount, if that's positive. It's trivial if it's at most `trivial_cents`, a whole number of 0 or more that's 0 if it's left out, and applies to that request alone. A trivial overstatement is found, but isn't projected, even in a large entry.
 
@@ -171,5 +176,6 @@ A download or an evaluation counts its rows, and fails if they aren't as many as
 - That only a team can see an engagement or add to it, and that no reply tells an outsider that it exists. How long a reply takes isn't tested.
 - Who may add a teammate or name a new lead, that a disabled auditor is refused as either and is marked in the list, and that handovers take turns. That's tested against a model, with simulated races and faults, and across real servers.
 - Which seats an upgrade drops.
-- Signing in, invitations, admins' ranks, the limits on text, and comparing references exactly.
+- That the time to send or read a ledger doesn't depend on what came before it. test/rows_read.py counts the rows that Postgres reads after eight histories, and slow/new_ledgers.py times ledgers after millions of earlier entries. Both need psql, and have only been run on Postgres 15.
+- Signing in, which session a 21st sign-in ends, invitations, admins' ranks, the limits on text, and comparing references exactly.
 - What the lists and the download show, that a download is the selection as it was when it began, and that it outlasts a handover but is cut off when its auditor loses access.

@@ -129,6 +129,53 @@ test "signing out, a new password and being disabled each end a session" {
   })
 }
 
+fn is_signed_in(client: TestClient) -> Bool { client.get("/engagements").status() == 200 }
+
+// Returns all of the sessions that Ivy may have, oldest first.
+fn twenty_sessions() -> List<TestClient> {
+  first = new_auditor("ivy")
+  [first] + List.filled_by(19, _ => {
+    wait(100ms)
+    log_in("ivy")
+  })
+}
+
+test "a session that has been in use for 61 s outlasts idle ones at a 21st sign-in" {
+  with_server(() => {
+    sessions = twenty_sessions()
+    for _ in 0..61 {
+      wait(1s)
+      expect is_signed_in(sessions[0])
+    }
+
+    _ = log_in("ivy")
+    expect is_signed_in(sessions[0]) and sessions.count(one => not is_signed_in(one)) == 1
+  })
+}
+
+test "a sign-in ends one session, whose last use was within a minute of the earliest" {
+  set_time_limit(2m)
+  (longest_gap, seed) = (each(2s, 10s, 90s), each(0..3))
+  var rng = random.new(seed)
+  with_server(() => {
+    sessions = twenty_sessions()
+    var last_used = List.filled(20, Clock.now())
+    for _ in 0..60 {
+      move_clock(Duration.from_ms(rng.below(longest_gap.ms())))
+
+      // The older sessions are used the most, since those would end first if no use were noted.
+      used = rng.below(rng.below(20) + 1)
+      expect is_signed_in(sessions[used])
+      last_used[used] = Clock.now()
+    }
+
+    expect is_signed_in(log_in("ivy"))
+    ended = sessions.find_where(one => not is_signed_in(one)) else panic("one has to end")
+    expect sessions.count(one => is_signed_in(one)) == 19
+    expect last_used.all(other => last_used[ended] - other <= 1m)
+  })
+}
+
 // ## Engagements
 
 fn try_create(lead: TestClient, interval: Int, start: Int, name: Str = "Payables") -> Reply {
