@@ -142,8 +142,8 @@ pub fn Tally.evaluate(self, factors: Factors, tolerable_cents: Cents) -> Evaluat
   // Int.
   cap = i128(@found_cents) + @unexamined_cents
 
-  // Passing over trivial overstatements never takes the projected figure below what was found (rule
-  // 11), or the limit below what they'd project to (rule 16).
+  // Passing over trivial overstatements never takes the projected figure below what was found, or
+  // the limit below what they'd project to (rule 11 of NOTES.md).
   projected_cents = max(Int(min(projected, cap)), @found_cents)
   upper_limit_cents = Int(min(max(@large_cents + divide_up(hundredths, 100), @in_full_cents), cap))
   Evaluation {

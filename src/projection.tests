@@ -113,7 +113,7 @@ fn plain_figures(
     cents => min(cents.to_int() else most, found + unselected)
   )
 
-  // Rule 11 outranks passing over what's trivial.
+  // Rule 11 of NOTES.md outranks passing over what's trivial.
   raised =
     capped.map(cents => if counted.size < overstated.size { max(cents, found) } else { cents })
 

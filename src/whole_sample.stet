@@ -1,5 +1,5 @@
 // The proofs that lowering an audited amount never lowers the upper limit, and of what a threshold
-// may change, from rules 11, 13, 14 and 16 of NOTES.md. The server never runs this.
+// may change, from rule 11 of NOTES.md. The server never runs this.
 part of projection
 
 // A selected entry, with its audited amount before and after a correction, if it has one.
