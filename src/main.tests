@@ -27,6 +27,22 @@ fn with_server(scene: fn()) {
   test_db.run(main, database.Migrations.steps, settings: admin_settings, scene)
 }
 
+// Returns a reply's status, with a refusal's code and field if it has them, as in "204",
+// "400 at limit" or "409 closed at INV-1".
+fn outcome(reply: Reply) -> Text {
+  var text = "{reply.status()}"
+  if reply.status() < 400 { return text }
+
+  refusal = json.parse(reply.body)
+  if refusal.at("code").opt_text() is some(code) { text.add(" {code}") }
+  if refusal.at("field").opt_text() is some(field) { text.add(" at {field}") }
+  text
+}
+
+fn expect_nul_in(field: Str, reply: Reply) {
+  expect outcome(reply) == "400 at {field}" and reply.text_at("error").contains("NUL")
+}
+
 // ## Auditors
 
 fn password_of(name: Str) -> Text { "the password of {name}" }
@@ -54,6 +70,8 @@ fn invite(by: TestClient, name: Str) -> Reply {
 fn join(code: Str, password: Str) -> Reply {
   anonymous().post("/join", json.object().text("code", code).text("password", password).finish())
 }
+
+fn disable(by: TestClient, name: Str) -> Reply { by.post("/auditors/{name}/disable", "") }
 
 fn new_auditor(name: Str) -> TestClient {
   expect join(invite(log_in("admin"), name).text_at("code"), password_of(name)).status() == 204
@@ -102,9 +120,7 @@ test "a disabled account can't be opened by an invitation, old or new" {
     admin = log_in("admin")
     _ = new_auditor("ann")
     unused = invite(admin, "bo").text_at("code")
-    for name in ["ann", "bo"] {
-      expect admin.post("/auditors/{name}/disable", "").status() == 204
-    }
+    for name in ["ann", "bo"] { expect disable(admin, name).status() == 204 }
 
     expect join(unused, password_of("bo")).status() == 403
     for name in ["ann", "bo", "ANN", "BO"] { expect invite(admin, name).status() == 409 }
@@ -122,8 +138,8 @@ test "signing out, a new password and being disabled each end a session" {
     renewed = as_user("ann").with_login(laptop.post("/password", change))
     expect phone.post("/logout", "").status() == 401
 
-    expect renewed.post("/auditors/admin/disable", "").status() == 403
-    expect log_in("admin").post("/auditors/ann/disable", "").status() == 204
+    expect disable(renewed, "admin").status() == 403
+    expect disable(log_in("admin"), "ann").status() == 204
     expect renewed.post("/logout", "").status() == 401
     expect try_log_in("ann", "a better one for ann").status() == 403
   })
@@ -307,10 +323,6 @@ fn team_of(client: TestClient, path: Str) -> Text {
   seats.join(", ")
 }
 
-fn is_conflict(reply: Reply, code: Str) -> Bool {
-  reply.status() == 409 and reply.text_at("code") == code
-}
-
 // Ann leads an engagement, with Cy on its team and Dee outside it.
 data Audit { admin: TestClient, ann: TestClient, cy: TestClient, dee: TestClient, path: Text }
 
@@ -325,7 +337,7 @@ test "a name that hasn't joined can't be added, so its next holder inherits no s
   with_server(() => {
     Audit { admin, ann, cy, dee, path } = new_audit()
     _ = invite(admin, "bo")
-    expect is_conflict(ann.put("{path}/team/bo", ""), "not_joined")
+    expect outcome(ann.put("{path}/team/bo", "")) == "409 not_joined"
     expect cy.put("{path}/team/bo", "").status() == 403
     expect dee.put("{path}/team/bo", "").status() == 404
     expect team_of(ann, path) == "ann lead, cy member"
@@ -343,16 +355,16 @@ test "a disabled auditor can't be added, and one who has a seat keeps it and is 
     bob = new_teammate(ann, path, "bob")
     _ = (new_teammate(ann, path, "fay"), new_auditor("cy"), invite(admin, "gus"))
     for name in ["fay", "cy", "gus"] {
-      expect admin.post("/auditors/{name}/disable", "").status() == 204
+      expect disable(admin, name).status() == 204
       expect bob.put("{path}/team/{name}", "").status() == 403
       expect outsider.put("{path}/team/{name}", "").status() == 404
     }
 
     for name in ["cy", "fay"] {
-      expect is_conflict(ann.put("{path}/team/{name}", ""), "is_disabled")
+      expect outcome(ann.put("{path}/team/{name}", "")) == "409 is_disabled"
     }
 
-    expect is_conflict(ann.put("{path}/team/gus", ""), "not_joined")
+    expect outcome(ann.put("{path}/team/gus", "")) == "409 not_joined"
     expect bob.get("{path}/team").json_at("items")
       == `[{"name":"ann","role":"lead","is_disabled":false},`
         + `{"name":"bob","role":"member","is_disabled":false},`
@@ -391,7 +403,7 @@ test "a name in a request means the auditor who would sign in with it" {
     expect name_lead(auditor, path, "ann").status() == status
     expect ann.delete("{path}/team/{name}").status() == status
     expect auditor.get(path).status() == 404
-    expect admin.post("/auditors/{name}/disable", "").status() == status
+    expect disable(admin, name).status() == status
     expect (auditor.get("/engagements").status() == 401) == is_theirs
   })
 }
@@ -403,7 +415,7 @@ test "an auditor who was invited again in another case can be added and disabled
     _ = invite(admin, "bo")
     bo = new_auditor("Bo")
     expect ann.put("{path}/team/Bo", "").status() == 204 and bo.get(path).status() == 200
-    expect admin.post("/auditors/Bo/disable", "").status() == 204 and bo.get(path).status() == 401
+    expect disable(admin, "Bo").status() == 204 and bo.get(path).status() == 401
   })
 }
 
@@ -437,7 +449,7 @@ test "a lead hands over to a teammate, and becomes an ordinary one" {
     for name in ["cy", "dee", "nobody"] { expect name_lead(cy, path, name).status() == 403 }
     for name in ["dee", "ann"] { expect name_lead(dee, path, name).status() == 404 }
     for name in ["dee", "nobody", "", "cy".repeat(5_000)] {
-      expect is_conflict(name_lead(ann, path, name), "not_on_team")
+      expect outcome(name_lead(ann, path, name)) == "409 not_on_team"
     }
 
     expect_nul_in("name", name_lead(ann, path, "cy\u{0}"))
@@ -450,7 +462,7 @@ test "a lead hands over to a teammate, and becomes an ordinary one" {
 
     expect name_lead(ann, path, "ann").status() == 403
     expect ann.put("{path}/team/dee", "").status() == 403
-    expect is_conflict(cy.delete("{path}/team/cy"), "is_lead")
+    expect outcome(cy.delete("{path}/team/cy")) == "409 is_lead"
     expect cy.delete("{path}/team/ann").status() == 204
     expect cy.get(path).body == before and cy.get(path).text_at("set_by") == "ann"
   })
@@ -460,8 +472,8 @@ test "a disabled teammate can't become the lead" {
   with_server(() => {
     Audit { admin, ann, cy, path, .. } = new_audit()
     expect ann.put("{path}/team/dee", "").status() == 204
-    expect admin.post("/auditors/dee/disable", "").status() == 204
-    expect is_conflict(name_lead(ann, path, "dee"), "is_disabled")
+    expect disable(admin, "dee").status() == 204
+    expect outcome(name_lead(ann, path, "dee")) == "409 is_disabled"
     expect name_lead(cy, path, "dee").status() == 403
     expect team_of(ann, path) == "ann lead, cy member, dee member"
   })
@@ -471,15 +483,15 @@ test "while the lead is disabled, any teammate may name the new one, but not the
   with_server(() => {
     Audit { admin, ann, cy, dee, path } = new_audit()
     expect ann.put("{path}/team/dee", "").status() == 204
-    expect admin.post("/auditors/ann/disable", "").status() == 204
+    expect disable(admin, "ann").status() == 204
     for name in ["cy", "admin", "ann"] { expect name_lead(admin, path, name).status() == 404 }
 
-    expect is_conflict(name_lead(cy, path, "admin"), "not_on_team")
+    expect outcome(name_lead(cy, path, "admin")) == "409 not_on_team"
     expect name_lead(cy, path, "ann").status() == 204
     expect team_of(cy, path) == "ann lead, cy member, dee member"
 
     expect name_lead(cy, path, "dee").status() == 204 and name_lead(cy, path, "cy").status() == 403
-    expect is_conflict(name_lead(dee, path, "ann"), "is_disabled")
+    expect outcome(name_lead(dee, path, "ann")) == "409 is_disabled"
     expect team_of(cy, path) == "ann member, cy member, dee lead"
   })
 }
@@ -535,11 +547,6 @@ fn TeamModel.text(self) -> Text {
   @team.map(person => "{person.name} {if person == @lead { "lead" } else { "member" }}").join(", ")
 }
 
-// Returns a reply's status, and a conflict's code.
-fn outcome(reply: Reply) -> Text {
-  if reply.status() == 409 { "409 {reply.text_at("code")}" } else { "{reply.status()}" }
-}
-
 // A generated list of steps is seldom long enough to get anywhere, so each seed is one long walk.
 test "whatever happens to accounts and seats, only those whom a lead chose get in" {
   set_time_limit(5m)
@@ -563,9 +570,7 @@ test "whatever happens to accounts and seats, only those whom a lead chose get i
           clients[:bo] = log_in("bo")
           model.joined.add(:bo)
         }
-        4 => if admin.post("/auditors/{person.name}/disable", "").status() == 204 {
-          model.disabled.add(person)
-        }
+        4 => if disable(admin, person.name).status() == 204 { model.disabled.add(person) }
         5..=8 => expect outcome(clients[caller].delete(seat)) == model.remove(caller, person)
         9..=16 => {
           reply = name_lead(clients[caller], path, person.name)
@@ -657,8 +662,7 @@ test "a batch with a bad entry saves nothing, and leaves no gap" {
     expect send(ann, path, [("INV-1", 40)]).status() == 200
 
     changed = send(ann, path, [("b", 5), ("INV-1", 41)])
-    expect changed.status() == 409 and changed.contains("reference_taken")
-    expect changed.contains("INV-1")
+    expect outcome(changed) == "409 reference_taken at INV-1"
     reworded = Sent { reference: "INV-1", amount_cents: 40, description: "Another" }
     expect send_entries(ann, path, [reworded]).status() == 409
     expect send(ann, path, [("b", 5), ("b", 5)]).status() == 400
@@ -702,11 +706,6 @@ test "a reference has up to 200 bytes, and a description up to 1,000" {
     expect references_in(listed) == [reference]
     expect listed.text_at("items.0.description") == description
   })
-}
-
-fn expect_nul_in(field: Str, reply: Reply) {
-  expect reply.status() == 400 and reply.text_at("error").contains("NUL")
-  expect reply.text_at("field") == field
 }
 
 test "a NUL is refused with the name of its field, and nothing is saved" {
@@ -796,7 +795,7 @@ test "the running total is exact up to the largest Int, and is refused past it" 
     path = new_engagement(ann, 1, 1)
     expect send(ann, path, [("a", most - 1)]).int_at("entries.0.place.last_point") == most - 1
     over = send(ann, path, [("b", 1), ("c", 1)])
-    expect over.status() == 409 and over.contains("total_too_large")
+    expect outcome(over) == "409 total_too_large at c"
     expect send(ann, path, [("b", 1)]).int_at("entries.0.place.first_point") == most
     expect totals(ann, path) == [2, most, 2, most]
   })
@@ -972,9 +971,7 @@ test "a download is cut off if its auditor is disabled" {
   with_server(() => {
     (ann, admin) = (new_auditor("ann"), log_in("admin"))
     path = new_long_selection(ann)
-    download = download_slowly("ann", path, _ => {
-      expect admin.post("/auditors/ann/disable", "").status() == 204
-    })
+    download = download_slowly("ann", path, _ => { expect disable(admin, "ann").status() == 204 })
 
     expect download.end is :truncated and not download.body.contains("e500")
   })
@@ -1001,7 +998,7 @@ test "a download goes on just when its session could begin another" {
       change = `{"password": "the password of bo", "new_password": "a better one for bo"}`
       match event {
         :removed => _ = ann.delete("{path}/team/bo")
-        :disabled => _ = admin.post("/auditors/bo/disable", "")
+        :disabled => _ = disable(admin, "bo")
         :signed_out => _ = bo.post("/logout", "")
         :new_password => _ = elsewhere.post("/password", change)
         :crowded_out => for _ in 0..20 { _ = log_in("bo") }
@@ -1083,7 +1080,7 @@ test "only the lead closes, at the running total, and closing again changes noth
     for outsider in [dee, admin] { expect close(outsider, path, 11_200_000).status() == 404 }
     expect close(cy, path, 11_200_000).status() == 403
     for wrong in [11_199_999, 11_200_001, 0, -11_200_000] {
-      expect is_conflict(close(ann, path, wrong), "total_differs")
+      expect outcome(close(ann, path, wrong)) == "409 total_differs"
     }
 
     expect ann.post("{path}/close", `{}`).status() == 400
@@ -1100,7 +1097,7 @@ test "only the lead closes, at the running total, and closing again changes noth
 
     move_clock(day)
     expect close(ann, path, 11_200_000).status() == 204
-    expect is_conflict(close(ann, path, 11_199_999), "total_differs")
+    expect outcome(close(ann, path, 11_199_999)) == "409 total_differs"
     expect name_lead(ann, path, "cy").status() == 204
     expect close(ann, path, 11_200_000).status() == 403
       and close(cy, path, 11_200_000).status() == 204
@@ -1116,11 +1113,11 @@ test "a closed ledger takes no new entry, and answers repeats as before" {
 
     again = send(cy, path, [("e1", 1_200_000)])
     expect again.json_at("entries.0.is_repeat") == "true" and again.body == before.body
-    expect is_conflict(send(cy, path, [("e1", 1)]), "reference_taken")
+    expect outcome(send(cy, path, [("e1", 1)])) == "409 reference_taken at e1"
     expect send(cy, path, []).status() == 200
     for amount in [0, 1, Int.max_value()] {
       late = send(cy, path, [("e1", 1_200_000), ("late", amount)])
-      expect is_conflict(late, "closed") and late.text_at("field") == "late"
+      expect outcome(late) == "409 closed at late"
     }
 
     expect totals(ann, path) == [101, 11_200_000, 21, 23]
@@ -1140,7 +1137,7 @@ test "a closing and a late entry take turns, so only one of them gets in" {
     })
 
     state = "{totals(ann, path)[1]} {ann.get(path).json_at("closed_by")}"
-    expect "{outcome(closed)}, {outcome(sent)}: {state}" is `204, 409 closed: 40 "ann"`
+    expect "{outcome(closed)}, {outcome(sent)}: {state}" is `204, 409 closed at late: 40 "ann"`
       | "409 total_differs, 200: 41 null"
   })
 }
@@ -1173,10 +1170,6 @@ fn findings_in(page: Reply) -> List<Text> {
   List.filled_by(page.int_at("items.size"), i => finding_at(page, "items.{i}"))
 }
 
-fn expect_refused(reply: Reply, expected: Str, field: Str) {
-  expect outcome(reply) == expected and reply.text_at("field") == field
-}
-
 test "any teammate records a finding for a selected entry, and a refused batch saves nothing" {
   with_server(() => {
     Audit { admin, ann, cy, dee, path } = new_payables()
@@ -1186,16 +1179,16 @@ test "any teammate records a finding for a selected entry, and a refused batch s
     five = audited(5, 100_000)
     for position in [6, 102, 0, -5] {
       reply = record(cy, path, [five, audited(position, 100_000)])
-      expect_refused(reply, "409 not_selected", "findings[1].position")
+      expect outcome(reply) == "409 not_selected at findings[1].position"
     }
 
-    expect_refused(record(cy, path, [five, five]), "400", "findings[1].position")
+    expect outcome(record(cy, path, [five, five])) == "400 at findings[1].position"
     twice = [audited(6, 1), five, audited(5, 1, 2)]
-    expect_refused(record(cy, path, twice), "400", "findings[2].position")
-    expect_refused(record(cy, path, [audited(5, -1)]), "400", "findings[0].audited_cents")
+    expect outcome(record(cy, path, twice)) == "400 at findings[2].position"
+    expect outcome(record(cy, path, [audited(5, -1)])) == "400 at findings[0].audited_cents"
     expect_nul_in("findings[0].note", record(cy, path, [Audited { ..five, note: "a\u{0}" }]))
     long = Audited { ..five, note: "é".repeat(500) + "x" }
-    expect_refused(record(cy, path, [long]), "400", "findings[0].note")
+    expect outcome(record(cy, path, [long])) == "400 at findings[0].note"
     expect record(cy, path, []).status() == 204
     for outsider in [dee, admin] {
       expect record(outsider, path, [five]).status() == 404
@@ -1210,7 +1203,7 @@ test "any teammate records a finding for a selected entry, and a refused batch s
     // Another engagement has its own selection and its own revisions.
     other = new_engagement(ann, 100, 30)
     send_amounts(ann, other, [30, 0, 0, 0, 0])
-    expect is_conflict(record(ann, other, [five]), "not_selected")
+    expect outcome(record(ann, other, [five])) == "409 not_selected at findings[0].position"
     expect record(ann, other, [Audited { ..audited(1, 0), note: "é".repeat(500) }]).status() == 204
     expect findings_in(ann.get("{other}/findings")) == ["1.1 ann 0"]
   })
@@ -1220,7 +1213,8 @@ test "a correction takes the next revision, and any saved one can be sent again"
   with_server(() => {
     Audit { ann, cy, path, .. } = new_payables()
     for revision in [2, 0, -1, Int.max_value()] {
-      expect is_conflict(record(cy, path, [audited(10, 50_000, revision)]), "wrong_revision")
+      expect outcome(record(cy, path, [audited(10, 50_000, revision)]))
+        == "409 wrong_revision at findings[0].revision"
     }
 
     batch = [audited(10, 50_000), audited(5, 90_000, 1)]
@@ -1233,7 +1227,7 @@ test "a correction takes the next revision, and any saved one can be sent again"
       Audited { ..batch[0], note: "Another note" },
     ] {
       reply = record(ann, path, [audited(15, 1), wrong])
-      expect_refused(reply, "409 wrong_revision", "findings[1].revision")
+      expect outcome(reply) == "409 wrong_revision at findings[1].revision"
     }
 
     expect record(ann, path, [audited(10, 100_000, 2)]).status() == 204
@@ -1243,8 +1237,10 @@ test "a correction takes the next revision, and any saved one can be sent again"
     move_clock(day)
     expect record(ann, path, batch).status() == 204
     expect record(cy, path, [Audited { ..audited(10, 100_000, 2), note: "" }]).status() == 204
-    expect is_conflict(record(cy, path, [audited(10, 100_000, 1)]), "wrong_revision")
-    expect is_conflict(record(cy, path, [audited(10, 50_000, 2)]), "wrong_revision")
+    expect outcome(record(cy, path, [audited(10, 100_000, 1)]))
+      == "409 wrong_revision at findings[0].revision"
+    expect outcome(record(cy, path, [audited(10, 50_000, 2)]))
+      == "409 wrong_revision at findings[0].revision"
     expect ann.get("{path}/findings").body == before.body
 
     // A repeat can share a batch with a correction, even one that restores an earlier amount.
@@ -1263,7 +1259,8 @@ test "the lists show each entry's latest finding, and the download shows none" {
     expect record(cy, path, [audited(1, 1_150_000), audited(10, 50_000)]).status() == 204
     expect record(ann, path, [audited(10, 100_000, 2)]).status() == 204
     expect record(cy, path, [audited(10, 50_000)]).status() == 204
-    expect is_conflict(record(cy, path, [audited(5, 1), audited(6, 1)]), "not_selected")
+    expect outcome(record(cy, path, [audited(5, 1), audited(6, 1)]))
+      == "409 not_selected at findings[1].position"
 
     other = new_engagement(ann, 1, 1)
     send_amounts(ann, other, [1, 1, 1, 1, 1])
@@ -1299,8 +1296,8 @@ test "of two rival corrections, only the first is accepted" {
     )
 
     saved = findings_in(ann.get("{path}/findings")).join(", ")
-    expect "{outcome(by_ann)}, {outcome(by_cy)}: {saved}" is "204, 409 wrong_revision: 1.1 ann 100, 1.2 ann 70"
-      | "409 wrong_revision, 204: 1.1 ann 100, 1.2 cy 80"
+    expect "{outcome(by_ann)}, {outcome(by_cy)}: {saved}" is "204, 409 wrong_revision at findings[0].revision: 1.1 ann 100, 1.2 ann 70"
+      | "409 wrong_revision at findings[0].revision, 204: 1.1 ann 100, 1.2 cy 80"
   })
 }
 
@@ -1321,7 +1318,7 @@ test "whatever fails, accepted findings and closings stay, and a retry saves eac
 
     expect record(admin, path, batch).status() == 204 and close(admin, path, 200).status() == 204
     expect findings_in(admin.get("{path}/findings")) == whole
-    expect is_conflict(send(admin, path, [("late", 1)]), "closed")
+    expect outcome(send(admin, path, [("late", 1)])) == "409 closed at late"
   })
 }
 
@@ -1342,10 +1339,10 @@ test "an evaluation waits for the closing and the findings, and follows each cor
   with_server(() => {
     Audit { admin, ann, cy, dee, path } = new_payables()
     expect record(cy, path, [audited(1, 1_150_000)]).status() == 204
-    expect is_conflict(evaluate(cy, path), "not_closed")
+    expect outcome(evaluate(cy, path)) == "409 not_closed"
     for outsider in [dee, admin] { expect evaluate(outsider, path).status() == 404 }
     expect close(ann, path, 11_200_000).status() == 204
-    expect is_conflict(evaluate(cy, path), "findings_missing")
+    expect outcome(evaluate(cy, path)) == "409 findings_missing"
 
     batch = [audited(5, 90_000), audited(10, 50_000), audited(15, 130_000)]
       + List.filled_by(17, i => audited(20 + 5 * i, 100_000))
@@ -1413,7 +1410,7 @@ test "an evaluation is refused once its understatements pass the largest Int" {
     path = new_audited(ann, 1, [1, 1], [most, 2])
     expect figures(evaluate(ann, path)) == [0, 0, 0, most]
     expect record(ann, path, [audited(2, 3, 2)]).status() == 204
-    expect is_conflict(evaluate(ann, path), "total_too_large")
+    expect outcome(evaluate(ann, path)) == "409 total_too_large"
   })
 }
 
@@ -1425,9 +1422,9 @@ test "too many misstatements are only reported once every finding is in" {
     // The odd positions are selected, and the last of them has no finding.
     path = new_audited(ann, 2, List.filled(2_003, 1), List.filled(1_001, 0))
     expect record(ann, path, [audited(1, 0, 2)]).status() == 204
-    expect is_conflict(evaluate(ann, path), "findings_missing")
+    expect outcome(evaluate(ann, path)) == "409 findings_missing"
     expect record(ann, path, [audited(2_003, 1)]).status() == 204
-    expect is_conflict(evaluate(ann, path), "too_many_misstatements")
+    expect outcome(evaluate(ann, path)) == "409 too_many_misstatements"
     expect record(ann, path, [audited(1, 1, 3)]).status() == 204
     expect figures(evaluate(ann, path)) == [1_000, 2_000, 2_001, 0]
   })
@@ -1520,14 +1517,14 @@ test "a threshold is a whole number of 0 or more, and waives no closing or findi
     Audit { ann, cy, dee, path, .. } = new_payables()
     for trivial in ["-1", "1.5", "abc", "", "1e2", "9223372036854775808", "1&trivial_cents=2"] {
       refused = evaluate_over(trivial, cy, path)
-      expect refused.status() == 400 and refused.text_at("field") == "trivial_cents"
+      expect outcome(refused) == "400 at trivial_cents"
       expect evaluate_over(trivial, dee, path).status() == 404
     }
 
     most = "{Int.max_value()}"
-    expect is_conflict(evaluate_over(most, cy, path), "not_closed")
+    expect outcome(evaluate_over(most, cy, path)) == "409 not_closed"
     expect close(ann, path, 11_200_000).status() == 204
-    expect is_conflict(evaluate_over(most, cy, path), "findings_missing")
+    expect outcome(evaluate_over(most, cy, path)) == "409 findings_missing"
   })
 }
 
@@ -1727,7 +1724,7 @@ test "when two teammates take over from a disabled lead at once, only the first 
   with_server(() => {
     Audit { admin, ann, cy, dee, path } = new_audit()
     expect ann.put("{path}/team/dee", "").status() == 204
-    expect admin.post("/auditors/ann/disable", "").status() == 204
+    expect disable(admin, "ann").status() == 204
 
     // Slow statements keep the two in step, so that each begins before the other has committed.
     set_peer("sql", :slow(20ms))
@@ -1778,12 +1775,12 @@ test "a handover or an addition that waits for a batch sees who was disabled mea
         },
         () => {
           wait(3s)
-          expect admin.post("/auditors/{name}/disable", "").status() == 204
+          expect disable(admin, name).status() == 204
         },
       ).0,
     )
 
-    expect is_conflict(named, "is_disabled") and team_of(ann, path) == "ann lead, cy member"
+    expect outcome(named) == "409 is_disabled" and team_of(ann, path) == "ann lead, cy member"
   })
 }
 
@@ -2263,7 +2260,7 @@ test "a team carries on as it is when its lead is disabled" {
     bo = new_teammate(ann, path, "bo")
     _ = send(ann, path, [("a", 40)])
     team = bo.get("{path}/team").body
-    expect admin.post("/auditors/ann/disable", "").status() == 204
+    expect disable(admin, "ann").status() == 204
 
     expect ann.get(path).status() == 401 and send(ann, path, [("b", 1)]).status() == 401
     expect send(bo, path, [("b", 100)]).int_at("entries.0.place.position") == 2
@@ -2282,19 +2279,15 @@ fn start_with_admin(name: Str, rank: Int) -> TestClient {
   log_in(name)
 }
 
-fn is_outranked(admin: TestClient, name: Str) -> Bool {
-  reply = admin.post("/auditors/{name}/disable", "")
-  reply.status() == 403 and reply.text_at("code") == "outranked"
-}
-
 test "an admin of higher rank shuts out the first, and still sees no engagement" {
   with_server(() => {
     Audit { admin, path, .. } = new_audit()
     second = start_with_admin("second", each(2, 1_000))
-    expect is_outranked(admin, "second") and is_outranked(second, "second")
+    expect outcome(disable(admin, "second")) == "403 outranked"
+    expect outcome(disable(second, "second")) == "403 outranked"
     expect invite(second, "admin").status() == 409 and invite(admin, "second").status() == 409
 
-    expect second.post("/auditors/admin/disable", "").status() == 204
+    expect disable(second, "admin").status() == 204
     expect invite(admin, "bo").status() == 401 and invite(second, "bo").status() == 201
     expect second.get(path).status() == 404
 
@@ -2309,11 +2302,12 @@ test "ADMIN_RANK is 1 if it's unset, and never changes an account that exists" {
     _ = new_auditor("ann")
     peer = start_with_admin("peer", 1)
     admin = start_with_admin("admin", 5)
-    expect is_outranked(admin, "peer") and is_outranked(peer, "admin")
+    expect outcome(disable(admin, "peer")) == "403 outranked"
+    expect outcome(disable(peer, "admin")) == "403 outranked"
     expect invite(start_with_admin("ann", 5), "bo").status() == 403
 
     _ = start_with_admin("second", 2)
-    expect start_with_admin("second", 1).post("/auditors/peer/disable", "").status() == 204
+    expect disable(start_with_admin("second", 1), "peer").status() == 204
   })
 }
 
