@@ -955,32 +955,11 @@ test "a download leaves out entries that are placed after it began" {
   })
 }
 
-test "a download is cut off if its auditor leaves the team" {
-  with_server(() => {
-    ann = new_auditor("ann")
-    path = new_long_selection(ann)
-    _ = new_teammate(ann, path, "bo")
-    download =
-      download_slowly("bo", path, _ => { expect ann.delete("{path}/team/bo").status() == 204 })
-
-    expect download.end is :truncated and not download.body.contains("e500")
-  })
-}
-
-test "a download is cut off if its auditor is disabled" {
-  with_server(() => {
-    (ann, admin) = (new_auditor("ann"), log_in("admin"))
-    path = new_long_selection(ann)
-    download = download_slowly("ann", path, _ => { expect disable(admin, "ann").status() == 204 })
-
-    expect download.end is :truncated and not download.body.contains("e500")
-  })
-}
-
 // What can happen to an auditor or their session. Only the last three leave its access as it was.
 type Event =
   | removed
   | disabled
+  | disabled_as_lead
   | signed_out
   | new_password
   | crowded_out
@@ -993,12 +972,14 @@ test "a download goes on just when its session could begin another" {
     (ann, admin, event) = (new_auditor("ann"), log_in("admin"), each(Event.all))
     path = new_long_selection(ann)
     elsewhere = new_teammate(ann, path, "bo")
+    if event is :disabled_as_lead { expect name_lead(ann, path, "bo").status() == 204 }
+
     var has_access = true
     download = download_slowly("bo", path, bo => {
       change = `{"password": "the password of bo", "new_password": "a better one for bo"}`
       match event {
-        :removed => _ = ann.delete("{path}/team/bo")
-        :disabled => _ = disable(admin, "bo")
+        :removed => expect ann.delete("{path}/team/bo").status() == 204
+        :disabled | :disabled_as_lead => expect disable(admin, "bo").status() == 204
         :signed_out => _ = bo.post("/logout", "")
         :new_password => _ = elsewhere.post("/password", change)
         :crowded_out => for _ in 0..20 { _ = log_in("bo") }
