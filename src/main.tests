@@ -15,6 +15,7 @@ import server/scenarios {
 }
 import server/test_db
 import server/two_worlds
+import ./sampling { Totals }
 
 with scenarios
 
@@ -23,8 +24,21 @@ with Keys, KeyChecks = FakeKeys.with_keys([("DATABASE_URL", "".bytes)])
 
 const admin_settings: [Str; 2] = ["ADMIN_NAME=admin", "ADMIN_PASSWORD=the password of admin"]
 
-fn with_server(scene: fn()) {
-  test_db.run(main, database.Migrations.steps, settings: admin_settings, scene)
+// Runs the scene beside a server that has started on an empty database.
+fn with_server(settings: [Str] = admin_settings, scene: fn()) {
+  test_db.run(main, database.Migrations.steps, settings: settings, scene)
+}
+
+// Runs the scene beside an earlier build's database, which has run these migrations and has these
+// rows. The server hasn't started yet.
+fn with_old_database(steps: [db.Step], rows: [Sql], scene: fn()) {
+  test_db.run(main, steps, autostart: false, settings: admin_settings, inserts: rows, scene)
+}
+
+// Starts the server, or restarts it, and waits until it answers.
+fn start_server(settings: [Text] = []) {
+  start(settings)
+  expect becomes_true(30s, () => anonymous().get("/healthz").end is :status(200))
 }
 
 // Returns a reply's status, with a refusal's code and field if it has them, as in "204",
@@ -424,7 +438,7 @@ test "an admin whose name is an email address can be added to a team" {
     "ADMIN_NAME=it@firm.example",
     "ADMIN_PASSWORD=the password of it@firm.example",
   ]
-  test_db.run(main, database.Migrations.steps, settings: settings, () => {
+  with_server(settings, () => {
     admin = log_in("it@firm.example")
     _ = join(invite(admin, "ann").text_at("code"), password_of("ann"))
     ann = log_in("ann")
@@ -1823,6 +1837,7 @@ data ByHand {
   last_point: Int? = none,
 }
 
+// How far each total is from the truth.
 data Miscount { entries: Int = 0, cents: Int = 0, selected: Int = 0, points: Int = 0 }
 
 // Saves the entry and adds it to the totals, which `miscount` then puts out.
@@ -2033,22 +2048,22 @@ test "the database refuses totals that aren't the sums of the entries" {
   })
 }
 
-fn create_by_hand(totals: Miscount) -> sql.Statement {
+fn create_by_hand(totals: Totals) -> sql.Statement {
   """
     insert into engagement (id, name, interval_cents, start_cents, start_was_drawn, set_by,
       entry_count, total_cents, selected_count, point_count)
     select 'by hand', '', 100, 30, false, id,
-      {totals.entries}, {totals.cents}, {totals.selected}, {totals.points}
+      {totals.entry_count}, {totals.total_cents}, {totals.selected_count}, {totals.point_count}
     from st_member
     """
 }
 
 test "the database refuses a new engagement whose totals aren't zero" {
   with_server(() => {
-    expect is_refused(create_by_hand(Miscount { entries: 1 }))
-    expect is_refused(create_by_hand(Miscount { cents: 1 }))
-    expect is_refused(create_by_hand(Miscount { selected: 1 }))
-    expect is_refused(create_by_hand(Miscount { points: 1 }))
+    expect is_refused(create_by_hand(Totals { entry_count: 1 }))
+    expect is_refused(create_by_hand(Totals { total_cents: 1 }))
+    expect is_refused(create_by_hand(Totals { selected_count: 1 }))
+    expect is_refused(create_by_hand(Totals { point_count: 1 }))
 
     // Its first entry would begin at cent 6.
     expect is_refused("""
@@ -2063,7 +2078,7 @@ test "the database refuses a new engagement whose totals aren't zero" {
       end $$
       """)
 
-    expect not is_refused(create_by_hand(Miscount {}))
+    expect not is_refused(create_by_hand(Totals {}))
   })
 }
 
@@ -2166,39 +2181,33 @@ test "the database refuses to leave a team with no lead, or with two" {
   })
 }
 
-// Runs the scene on a database from before the totals were checked. It has an engagement with one
-// entry of 500 cents, and whatever `damage` then did. The server hasn't started yet.
-fn with_old_database(damage: Sql, scene: fn()) {
-  steps = database.Migrations.steps[..15]
-  rows: Sql = """
-    insert into st_member (id, name, login_name, stamp) values ('m1', 'ann', 'ann', '');
-    insert into engagement values ('e1', 'Payables', 100, 30, false, 'm1', now(), 1, 500, 1, 5);
-    insert into entry values ('e1', 'a', '', 1, 0, 500, true, 5, 30, 430, 'm1', now())
-    """
-  test_db.run(
-    main,
-    steps,
-    autostart: false,
-    settings: admin_settings,
-    inserts: [rows, damage],
-    scene,
-  )
-}
+// These end with entry_follows_the_last, just before totals_end_at_the_last_entry.
+const before_totals_were_checked: List<db.Step> = copy database.Migrations.steps[..15]
+
+// An engagement with one entry of 500 cents.
+const old_ledger: Sql = """
+  insert into st_member (id, name, login_name, stamp) values ('m1', 'ann', 'ann', '');
+  insert into engagement values ('e1', 'Payables', 100, 30, false, 'm1', now(), 1, 500, 1, 5);
+  insert into entry values ('e1', 'a', '', 1, 0, 500, true, 5, 30, 430, 'm1', now())
+  """
 
 test "an upgrade accepts sound rows, and guards them from then on" {
-  with_old_database("select 1", () => {
-    start([])
-    expect becomes_true(30s, () => anonymous().get("/healthz").end is :status(200))
+  with_old_database(before_totals_were_checked, [old_ledger], () => {
+    start_server()
     expect is_refused("update engagement set entry_count = 0")
   })
 }
 
 test "an upgrade stops at totals that are already wrong" {
-  with_old_database("update engagement set entry_count = 0", () => {
+  damage: Sql = "update engagement set entry_count = 0"
+  with_old_database(before_totals_were_checked, [old_ledger, damage], () => {
     upgrade = run_command("")
     expect upgrade.exit_code == 2 and upgrade.stderr.contains("totals_end_at_the_last_entry")
   })
 }
+
+// These end with engagement_keeps_its_id, just before seat_is_for_someone_who_joined.
+const before_seats_were_checked: List<db.Step> = copy database.Migrations.steps[..23]
 
 // Eve and Hal haven't joined. Flo was seated before she joined, and Gus has been disabled.
 const old_seats: Sql = """
@@ -2215,8 +2224,9 @@ const old_seats: Sql = """
   """
 
 test "an upgrade drops the seats of those who haven't joined, and no others" {
-  steps = database.Migrations.steps[..23]
-  test_db.run(main, steps, settings: admin_settings, inserts: [old_seats], () => {
+  with_old_database(before_seats_were_checked, [old_seats], () => {
+    start_server()
+
     // A password's hash can't be made outside the scene, so Ann borrows the admin's.
     run_by_hand("""
       update st_member set stamp = (select stamp from st_member where name = 'admin')
@@ -2253,8 +2263,7 @@ test "a team carries on as it is when its lead is disabled" {
 
 // Restarts the server with these settings, and signs in with them.
 fn start_with_admin(name: Str, rank: Int) -> TestClient {
-  start(["ADMIN_NAME={name}", "ADMIN_PASSWORD={password_of(name)}", "ADMIN_RANK={rank}"])
-  expect becomes_true(30s, () => anonymous().get("/healthz").end is :status(200))
+  start_server(["ADMIN_NAME={name}", "ADMIN_PASSWORD={password_of(name)}", "ADMIN_RANK={rank}"])
   log_in(name)
 }
 
@@ -2291,7 +2300,7 @@ test "ADMIN_RANK is 1 if it's unset, and never changes an account that exists" {
 }
 
 test "a bad ADMIN_RANK stops the server before it changes the database" {
-  with_old_database("select 1", () => {
+  with_old_database(before_totals_were_checked, [old_ledger], () => {
     steps = test_db.rows("select count(*) from st_step")
     for rank in ["0", "1001", "high", "-1", "1.5"] {
       run = run_command("ADMIN_RANK={rank}")
