@@ -2,7 +2,7 @@
 import csv
 import error
 import json
-import keys { FakeKeys }
+import keys { FakeKeys, KeyChecks }
 import random
 import sql
 import tasks
@@ -16,285 +16,32 @@ import server/scenarios {
 import server/test_db
 import server/two_worlds
 import ./sampling { Totals }
+import ./scenes/accounts { disable, invite, join, log_in, new_auditor, password_of, try_log_in }
+import ./scenes/engagements as engagements_scenes { new_engagement, try_create }
+import ./scenes/replies { expect_nul_in, outcome }
 
-with scenarios
+with scenarios, Keys, KeyChecks = database_keys()
 
 // The test database accepts any client, so its password is empty.
-with Keys, KeyChecks = FakeKeys.with_keys([("DATABASE_URL", "".bytes)])
+pub fn database_keys() -> FakeKeys { FakeKeys.with_keys([("DATABASE_URL", "".bytes)]) }
 
 const admin_settings: [Str; 2] = ["ADMIN_NAME=admin", "ADMIN_PASSWORD=the password of admin"]
 
 // Runs the scene beside a server that has started on an empty database.
-fn with_server(settings: [Str] = admin_settings, scene: fn()) {
+pub fn with_server(settings: [Str] = admin_settings, scene: fn()) {
   test_db.run(main, database.Migrations.steps, settings: settings, scene)
 }
 
 // Runs the scene beside an earlier build's database, which has run these migrations and has these
 // rows. The server hasn't started yet.
-fn with_old_database(steps: [db.Step], rows: [Sql], scene: fn()) {
+pub fn with_old_database(steps: [db.Step], rows: [Sql], scene: fn()) {
   test_db.run(main, steps, autostart: false, settings: admin_settings, inserts: rows, scene)
 }
 
 // Starts the server, or restarts it, and waits until it answers.
-fn start_server(settings: [Text] = []) {
+pub fn start_server(settings: [Text] = []) {
   start(settings)
   expect becomes_true(30s, () => anonymous().get("/healthz").end is :status(200))
-}
-
-// Returns a reply's status, with a refusal's code and field if it has them, as in "204",
-// "400 at limit" or "409 closed at INV-1".
-fn outcome(reply: Reply) -> Text {
-  var text = "{reply.status()}"
-  if reply.status() < 400 { return text }
-
-  refusal = json.parse(reply.body)
-  if refusal.at("code").opt_text() is some(code) { text.add(" {code}") }
-  if refusal.at("field").opt_text() is some(field) { text.add(" at {field}") }
-  text
-}
-
-fn expect_nul_in(field: Str, reply: Reply) {
-  expect outcome(reply) == "400 at {field}" and reply.text_at("error").contains("NUL")
-}
-
-// ## Auditors
-
-fn password_of(name: Str) -> Text { "the password of {name}" }
-
-fn try_log_in(name: Str, password: Str) -> Reply {
-  anonymous().post("/login", json.object().text("name", name).text("password", password).finish())
-}
-
-test "signing in takes the right password" {
-  with_server(() => {
-    expect try_log_in("admin", password_of("admin")).text_at("token").size > 0
-    expect try_log_in("admin", password_of("ann")).status() == 401
-    expect try_log_in("ann", password_of("ann")).status() == 401
-  })
-}
-
-fn log_in(name: Str) -> TestClient {
-  as_user(name).with_login(try_log_in(name, password_of(name)))
-}
-
-fn invite(by: TestClient, name: Str) -> Reply {
-  by.post("/auditors", json.object().text("name", name).finish())
-}
-
-fn join(code: Str, password: Str) -> Reply {
-  anonymous().post("/join", json.object().text("code", code).text("password", password).finish())
-}
-
-fn disable(by: TestClient, name: Str) -> Reply { by.post("/auditors/{name}/disable", "") }
-
-fn new_auditor(name: Str) -> TestClient {
-  expect join(invite(log_in("admin"), name).text_at("code"), password_of(name)).status() == 204
-  log_in(name)
-}
-
-test "only the admin invites, and a code works once" {
-  with_server(() => {
-    admin = log_in("admin")
-    code = invite(admin, "ann").text_at("code")
-    expect join("a guess", password_of("ann")).status() == 403
-    expect join(code, password_of("ann")).status() == 204
-    expect join(code, "the password of a thief").status() == 403
-    expect invite(admin, "ann").status() == 409
-
-    expect invite(log_in("ann"), "bo").status() == 403
-    expect invite(anonymous(), "bo").status() == 401
-  })
-}
-
-test "an invitation that was lost can be replaced" {
-  with_server(() => {
-    admin = log_in("admin")
-    lost = invite(admin, "ann").text_at("code")
-    code = invite(admin, "ann").text_at("code")
-    expect join(lost, password_of("ann")).status() == 403
-    expect join(code, password_of("ann")).status() == 204
-  })
-}
-
-test "an invitation's code ends after a week" {
-  with_server(() => {
-    admin = log_in("admin")
-    (prompt, late) = (invite(admin, "ann").text_at("code"), invite(admin, "bo").text_at("code"))
-    move_clock(day * 7 - 1m)
-    expect join(prompt, password_of("ann")).status() == 204
-    move_clock(2m)
-    expect join(late, password_of("bo")).status() == 403
-    expect try_log_in("bo", password_of("bo")).status() == 401
-    _ = new_auditor("bo")
-  })
-}
-
-test "a disabled account can't be opened by an invitation, old or new" {
-  with_server(() => {
-    admin = log_in("admin")
-    _ = new_auditor("ann")
-    unused = invite(admin, "bo").text_at("code")
-    for name in ["ann", "bo"] { expect disable(admin, name).status() == 204 }
-
-    expect join(unused, password_of("bo")).status() == 403
-    for name in ["ann", "bo", "ANN", "BO"] { expect invite(admin, name).status() == 409 }
-  })
-}
-
-test "signing out, a new password and being disabled each end a session" {
-  with_server(() => {
-    ann = new_auditor("ann")
-    expect ann.post("/logout", "").status() == 204
-    expect ann.post("/logout", "").status() == 401
-
-    (laptop, phone) = (log_in("ann"), log_in("ann"))
-    change = `{"password": "the password of ann", "new_password": "a better one for ann"}`
-    renewed = as_user("ann").with_login(laptop.post("/password", change))
-    expect phone.post("/logout", "").status() == 401
-
-    expect disable(renewed, "admin").status() == 403
-    expect disable(log_in("admin"), "ann").status() == 204
-    expect renewed.post("/logout", "").status() == 401
-    expect try_log_in("ann", "a better one for ann").status() == 403
-  })
-}
-
-fn is_signed_in(client: TestClient) -> Bool { client.get("/engagements").status() == 200 }
-
-// Returns all of the sessions that Ivy may have, oldest first.
-fn twenty_sessions() -> List<TestClient> {
-  first = new_auditor("ivy")
-  [first] + List.filled_by(19, _ => {
-    wait(100ms)
-    log_in("ivy")
-  })
-}
-
-test "a session that has been in use for 61 s outlasts idle ones at a 21st sign-in" {
-  with_server(() => {
-    sessions = twenty_sessions()
-    for _ in 0..61 {
-      wait(1s)
-      expect is_signed_in(sessions[0])
-    }
-
-    _ = log_in("ivy")
-    expect is_signed_in(sessions[0]) and sessions.count(one => not is_signed_in(one)) == 1
-  })
-}
-
-test "a sign-in ends one session, whose last use was within a minute of the earliest" {
-  set_time_limit(2m)
-  (longest_gap, seed) = (each(2s, 10s, 90s), each(0..3))
-  var rng = random.new(seed)
-  with_server(() => {
-    sessions = twenty_sessions()
-    var last_used = List.filled(20, Clock.now())
-    for _ in 0..60 {
-      move_clock(Duration.from_ms(rng.below(longest_gap.ms())))
-
-      // The older sessions are used the most, since those would end first if no use were noted.
-      used = rng.below(rng.below(20) + 1)
-      expect is_signed_in(sessions[used])
-      last_used[used] = Clock.now()
-    }
-
-    expect is_signed_in(log_in("ivy"))
-    ended = sessions.find_where(one => not is_signed_in(one)) else panic("one has to end")
-    expect sessions.count(one => is_signed_in(one)) == 19
-    expect last_used.all(other => last_used[ended] - other <= 1m)
-  })
-}
-
-// ## Engagements
-
-fn try_create(lead: TestClient, interval: Int, start: Int, name: Str = "Payables") -> Reply {
-  plan = json.object().text("name", name).int("interval_cents", interval).int("start_cents", start)
-  lead.post("/engagements", plan.finish())
-}
-
-// Returns the new engagement's path.
-fn new_engagement(lead: TestClient, interval: Int, start: Int, name: Str = "Payables") -> Text {
-  "/engagements/{try_create(lead, interval, start, name).text_at("id")}"
-}
-
-test "an engagement records its plan and who set it, and is hidden from other auditors" {
-  with_server(() => {
-    (ann, bo) = (new_auditor("ann"), new_auditor("bo"))
-    path = new_engagement(ann, 100, 30)
-
-    shown = ann.get(path)
-    expect shown.json_at("plan") == `{"interval_cents":100,"start_cents":30}`
-    expect shown.text_at("set_by") == "ann" and shown.text_at("set_at").starts_with("2027-03-01")
-    expect shown.json_at("start_was_drawn") == "false"
-    expect ann.get("/engagements").json_at("items") == "[{shown.body}]"
-
-    expect bo.get(path).status() == 404 and anonymous().get(path).status() == 401
-    expect bo.get("/engagements").int_at("items.size") == 0
-  })
-}
-
-test "the start has to be from 1 to the interval" {
-  with_server(() => {
-    ann = new_auditor("ann")
-    for (interval, start) in [(100, 0), (100, 101), (100, -1), (0, 0), (0, 1), (-5, 1)] {
-      expect try_create(ann, interval, start).status() == 400
-    }
-
-    for (interval, start) in [(100, 1), (100, 100), (1, 1)] {
-      expect try_create(ann, interval, start).status() == 201
-    }
-  })
-}
-
-test "an engagement's name has 1 to 200 characters" {
-  with_server(() => {
-    ann = new_auditor("ann")
-    expect try_create(ann, 100, 30, "").status() == 400
-    expect try_create(ann, 100, 30, "é".repeat(201)).status() == 400
-    for name in ["é".repeat(1), "é".repeat(200)] {
-      expect try_create(ann, 100, 30, name).text_at("name") == name
-    }
-  })
-}
-
-test "a start that's left out is drawn from the whole interval" {
-  with_server(() => {
-    ann = new_auditor("ann")
-    var starts = Set<Int>()
-    for _ in 0..40 {
-      created = ann.post("/engagements", `{"name": "Payables", "interval_cents": 3}`)
-      expect created.json_at("start_was_drawn") == "true"
-      starts.add(created.int_at("plan.start_cents"))
-    }
-
-    expect starts.keys().sorted() == [1, 2, 3]
-  })
-}
-
-test "drawn starts are spread evenly over a large interval" {
-  with_server(() => {
-    ann = new_auditor("ann")
-    for interval in [1_000_000, Int.max_value()] {
-      body = json.object().text("name", "Payables").int("interval_cents", interval).finish()
-      starts = List.filled_by(100, _ => ann.post("/engagements", body).int_at("plan.start_cents"))
-
-      // Each quarter should get 25, and a fair draw misses by over 15 about once in 3,000 times.
-      for quarter in 0..4 {
-        expect 10 <= starts.count(cents => (cents - 1) / interval.ceil_div(4) == quarter) <= 40
-      }
-    }
-  })
-}
-
-test "a retry under the same key doesn't draw another start" {
-  with_server(() => {
-    ann = new_auditor("ann").with_header("idempotency-key", "k")
-    body = `{"name": "Payables", "interval_cents": 1000000}`
-    first = ann.post("/engagements", body)
-    expect first.status() == 201 and ann.post("/engagements", body).body == first.body
-    expect ann.get("/engagements").int_at("items.size") == 1
-  })
 }
 
 // ## Teams
@@ -338,9 +85,9 @@ fn team_of(client: TestClient, path: Str) -> Text {
 }
 
 // Ann leads an engagement, with Cy on its team and Dee outside it.
-data Audit { admin: TestClient, ann: TestClient, cy: TestClient, dee: TestClient, path: Text }
+pub data Audit { admin: TestClient, ann: TestClient, cy: TestClient, dee: TestClient, path: Text }
 
-fn new_audit(interval: Int = 100, start: Int = 30) -> Audit {
+pub fn new_audit(interval: Int = 100, start: Int = 30) -> Audit {
   ann = new_auditor("ann")
   path = new_engagement(ann, interval, start)
   cy = new_teammate(ann, path, "cy")
@@ -2182,10 +1929,10 @@ test "the database refuses to leave a team with no lead, or with two" {
 }
 
 // These end with entry_follows_the_last, just before totals_end_at_the_last_entry.
-const before_totals_were_checked: List<db.Step> = copy database.Migrations.steps[..15]
+pub const before_totals_were_checked: List<db.Step> = copy database.Migrations.steps[..15]
 
 // An engagement with one entry of 500 cents.
-const old_ledger: Sql = """
+pub const old_ledger: Sql = """
   insert into st_member (id, name, login_name, stamp) values ('m1', 'ann', 'ann', '');
   insert into engagement values ('e1', 'Payables', 100, 30, false, 'm1', now(), 1, 500, 1, 5);
   insert into entry values ('e1', 'a', '', 1, 0, 500, true, 5, 30, 430, 'm1', now())
@@ -2258,56 +2005,6 @@ test "a team carries on as it is when its lead is disabled" {
     expect admin.put("{path}/team/admin", "").status() == 404
     marked = team.replace(`"lead","is_disabled":false`, `"lead","is_disabled":true`)
     expect bo.get("{path}/team").body == marked and bo.get(path).text_at("set_by") == "ann"
-  })
-}
-
-// Restarts the server with these settings, and signs in with them.
-fn start_with_admin(name: Str, rank: Int) -> TestClient {
-  start_server(["ADMIN_NAME={name}", "ADMIN_PASSWORD={password_of(name)}", "ADMIN_RANK={rank}"])
-  log_in(name)
-}
-
-test "an admin of higher rank shuts out the first, and still sees no engagement" {
-  with_server(() => {
-    Audit { admin, path, .. } = new_audit()
-    second = start_with_admin("second", each(2, 1_000))
-    expect outcome(disable(admin, "second")) == "403 outranked"
-    expect outcome(disable(second, "second")) == "403 outranked"
-    expect invite(second, "admin").status() == 409 and invite(admin, "second").status() == 409
-
-    expect disable(second, "admin").status() == 204
-    expect invite(admin, "bo").status() == 401 and invite(second, "bo").status() == 201
-    expect second.get(path).status() == 404
-
-    // A server that still has the first admin's settings doesn't bring them back.
-    start(["ADMIN_NAME=admin", "ADMIN_PASSWORD={password_of("admin")}", "ADMIN_RANK=1000"])
-    expect try_log_in("admin", password_of("admin")).status() == 403
-  })
-}
-
-test "ADMIN_RANK is 1 if it's unset, and never changes an account that exists" {
-  with_server(() => {
-    _ = new_auditor("ann")
-    peer = start_with_admin("peer", 1)
-    admin = start_with_admin("admin", 5)
-    expect outcome(disable(admin, "peer")) == "403 outranked"
-    expect outcome(disable(peer, "admin")) == "403 outranked"
-    expect invite(start_with_admin("ann", 5), "bo").status() == 403
-
-    _ = start_with_admin("second", 2)
-    expect disable(start_with_admin("second", 1), "peer").status() == 204
-  })
-}
-
-test "a bad ADMIN_RANK stops the server before it changes the database" {
-  with_old_database(before_totals_were_checked, [old_ledger], () => {
-    steps = test_db.rows("select count(*) from st_step")
-    for rank in ["0", "1001", "high", "-1", "1.5"] {
-      run = run_command("ADMIN_RANK={rank}")
-      expect run.exit_code == 2 and run.stderr.contains("ADMIN_RANK")
-    }
-
-    expect test_db.rows("select count(*) from st_step") == steps
   })
 }
 
