@@ -3,7 +3,6 @@ import csv
 import error
 import json
 import keys { FakeKeys, KeyChecks }
-import random
 import sql
 import tasks
 import server/access_test { Customer }
@@ -16,9 +15,10 @@ import server/scenarios {
 import server/test_db
 import server/two_worlds
 import ./sampling { Totals }
-import ./scenes/accounts { disable, invite, join, log_in, new_auditor, password_of, try_log_in }
+import ./scenes/accounts { disable, invite, log_in, new_auditor, password_of, try_log_in }
 import ./scenes/engagements as engagements_scenes { new_engagement, try_create }
 import ./scenes/replies { expect_nul_in, outcome }
+import ./scenes/teams as teams_scenes { Audit, name_lead, new_audit, new_teammate, team_of }
 
 with scenarios, Keys, KeyChecks = database_keys()
 
@@ -44,320 +44,6 @@ pub fn start_server(settings: [Text] = []) {
   expect becomes_true(30s, () => anonymous().get("/healthz").end is :status(200))
 }
 
-// ## Teams
-
-fn new_teammate(lead: TestClient, path: Str, name: Str) -> TestClient {
-  auditor = new_auditor(name)
-  expect lead.put("{path}/team/{name}", "").status() == 204
-  auditor
-}
-
-test "only the lead changes the team, and stays on it" {
-  with_server(() => {
-    (ann, cy) = (new_auditor("ann"), new_auditor("cy"))
-    path = new_engagement(ann, 100, 30)
-    bo = new_teammate(ann, path, "bo")
-    expect bo.get(path).text_at("set_by") == "ann"
-
-    expect bo.put("{path}/team/cy", "").status() == 403
-    expect bo.delete("{path}/team/ann").status() == 403
-    expect cy.put("{path}/team/cy", "").status() == 404
-    expect ann.put("{path}/team/nobody", "").status() == 404
-    expect ann.put("{path}/team/ann", "").status() == 204
-    expect ann.delete("{path}/team/ann").status() == 409
-    expect bo.get("{path}/team").json_at("items")
-      == `[{"name":"ann","role":"lead","is_disabled":false},`
-        + `{"name":"bo","role":"member","is_disabled":false}]`
-
-    expect ann.delete("{path}/team/bo").status() == 204
-    expect bo.get(path).status() == 404 and bo.get("/engagements").int_at("items.size") == 0
-  })
-}
-
-// Returns the team as a line such as "ann lead, cy member".
-fn team_of(client: TestClient, path: Str) -> Text {
-  team = client.get("{path}/team")
-  seats = List.filled_by(
-    team.int_at("items.size"),
-    i => "{team.text_at("items.{i}.name")} {team.text_at("items.{i}.role")}",
-  )
-  seats.join(", ")
-}
-
-// Ann leads an engagement, with Cy on its team and Dee outside it.
-pub data Audit { admin: TestClient, ann: TestClient, cy: TestClient, dee: TestClient, path: Text }
-
-pub fn new_audit(interval: Int = 100, start: Int = 30) -> Audit {
-  ann = new_auditor("ann")
-  path = new_engagement(ann, interval, start)
-  cy = new_teammate(ann, path, "cy")
-  Audit { admin: log_in("admin"), ann, cy, dee: new_auditor("dee"), path }
-}
-
-test "a name that hasn't joined can't be added, so its next holder inherits no seat" {
-  with_server(() => {
-    Audit { admin, ann, cy, dee, path } = new_audit()
-    _ = invite(admin, "bo")
-    expect outcome(ann.put("{path}/team/bo", "")) == "409 not_joined"
-    expect cy.put("{path}/team/bo", "").status() == 403
-    expect dee.put("{path}/team/bo", "").status() == 404
-    expect team_of(ann, path) == "ann lead, cy member"
-
-    bo = new_auditor("Bo")
-    expect bo.get(path).status() == 404
-    expect ann.put("{path}/team/Bo", "").status() == 204 and bo.get(path).status() == 200
-  })
-}
-
-test "a disabled auditor can't be added, and one who has a seat keeps it and is marked" {
-  with_server(() => {
-    (ann, admin, outsider) = (new_auditor("ann"), log_in("admin"), new_auditor("dee"))
-    path = new_engagement(ann, 100, 30)
-    bob = new_teammate(ann, path, "bob")
-    _ = (new_teammate(ann, path, "fay"), new_auditor("cy"), invite(admin, "gus"))
-    for name in ["fay", "cy", "gus"] {
-      expect disable(admin, name).status() == 204
-      expect bob.put("{path}/team/{name}", "").status() == 403
-      expect outsider.put("{path}/team/{name}", "").status() == 404
-    }
-
-    for name in ["cy", "fay"] {
-      expect outcome(ann.put("{path}/team/{name}", "")) == "409 is_disabled"
-    }
-
-    expect outcome(ann.put("{path}/team/gus", "")) == "409 not_joined"
-    expect bob.get("{path}/team").json_at("items")
-      == `[{"name":"ann","role":"lead","is_disabled":false},`
-        + `{"name":"bob","role":"member","is_disabled":false},`
-        + `{"name":"fay","role":"member","is_disabled":true}]`
-
-    expect ann.delete("{path}/team/fay").status() == 204
-    expect team_of(ann, path) == "ann lead, bob member"
-  })
-}
-
-test "a name in a request means the auditor who would sign in with it" {
-  (invited, typed) = each(
-    ("Bo", "Bo"),
-    ("Bo", "bo"),
-    ("bo", "BO"),
-    ("Bo", "Bob"),
-    ("Bo", "B_"),
-    ("Bo", "Bo "),
-    ("José", "JOSÉ"),
-    ("José", "Jose\u{301}"),
-    ("José", "Jose"),
-    ("Weiß", "WEISS"),
-    ("Ольга", "ольга"),
-    ("Bo@firm.example", "bo@FIRM.example"),
-  )
-
-  with_server(() => {
-    (ann, admin, auditor) = (new_auditor("ann"), log_in("admin"), new_auditor(invited))
-    (path, name) = (new_engagement(ann, 100, 30), typed.percent_encode())
-    is_theirs = try_log_in(typed, password_of(invited)).status() == 200
-    status = if is_theirs { 204 } else { 404 }
-
-    expect ann.put("{path}/team/{name}", "").status() == status
-    expect (auditor.get(path).status() == 200) == is_theirs
-    expect name_lead(ann, path, typed).status() == (if is_theirs { 204 } else { 409 })
-    expect name_lead(auditor, path, "ann").status() == status
-    expect ann.delete("{path}/team/{name}").status() == status
-    expect auditor.get(path).status() == 404
-    expect disable(admin, name).status() == status
-    expect (auditor.get("/engagements").status() == 401) == is_theirs
-  })
-}
-
-test "an auditor who was invited again in another case can be added and disabled by that name" {
-  with_server(() => {
-    (ann, admin) = (new_auditor("ann"), log_in("admin"))
-    path = new_engagement(ann, 100, 30)
-    _ = invite(admin, "bo")
-    bo = new_auditor("Bo")
-    expect ann.put("{path}/team/Bo", "").status() == 204 and bo.get(path).status() == 200
-    expect disable(admin, "Bo").status() == 204 and bo.get(path).status() == 401
-  })
-}
-
-test "an admin whose name is an email address can be added to a team" {
-  settings: [Str; 2] = [
-    "ADMIN_NAME=it@firm.example",
-    "ADMIN_PASSWORD=the password of it@firm.example",
-  ]
-  with_server(settings, () => {
-    admin = log_in("it@firm.example")
-    _ = join(invite(admin, "ann").text_at("code"), password_of("ann"))
-    ann = log_in("ann")
-    path = new_engagement(ann, 100, 30)
-    expect ann.put("{path}/team/it@firm.example", "").status() == 204
-    expect admin.get(path).status() == 200
-  })
-}
-
-// ## A new lead
-
-fn name_lead(caller: TestClient, path: Str, name: Str) -> Reply {
-  caller.put("{path}/lead", json.object().text("name", name).finish())
-}
-
-test "a lead hands over to a teammate, and becomes an ordinary one" {
-  with_server(() => {
-    Audit { ann, cy, dee, path, .. } = new_audit()
-    (before, other) = (ann.get(path).body, new_engagement(ann, 100, 30))
-    expect ann.put("{other}/team/cy", "").status() == 204
-
-    for name in ["cy", "dee", "nobody"] { expect name_lead(cy, path, name).status() == 403 }
-    for name in ["dee", "ann"] { expect name_lead(dee, path, name).status() == 404 }
-    for name in ["dee", "nobody", "", "cy".repeat(5_000)] {
-      expect outcome(name_lead(ann, path, name)) == "409 not_on_team"
-    }
-
-    expect_nul_in("name", name_lead(ann, path, "cy\u{0}"))
-    expect name_lead(cy, path, "ann").status() == 204
-    expect team_of(cy, path) == "ann lead, cy member"
-
-    for _ in 0..2 { expect name_lead(ann, path, "CY").status() == 204 }
-    expect team_of(ann, path) == "ann member, cy lead" and ann.get(path).body == before
-    expect team_of(ann, other) == "ann lead, cy member"
-
-    expect name_lead(ann, path, "ann").status() == 403
-    expect ann.put("{path}/team/dee", "").status() == 403
-    expect outcome(cy.delete("{path}/team/cy")) == "409 is_lead"
-    expect cy.delete("{path}/team/ann").status() == 204
-    expect cy.get(path).body == before and cy.get(path).text_at("set_by") == "ann"
-  })
-}
-
-test "a disabled teammate can't become the lead" {
-  with_server(() => {
-    Audit { admin, ann, cy, path, .. } = new_audit()
-    expect ann.put("{path}/team/dee", "").status() == 204
-    expect disable(admin, "dee").status() == 204
-    expect outcome(name_lead(ann, path, "dee")) == "409 is_disabled"
-    expect name_lead(cy, path, "dee").status() == 403
-    expect team_of(ann, path) == "ann lead, cy member, dee member"
-  })
-}
-
-test "while the lead is disabled, any teammate may name the new one, but not the admin" {
-  with_server(() => {
-    Audit { admin, ann, cy, dee, path } = new_audit()
-    expect ann.put("{path}/team/dee", "").status() == 204
-    expect disable(admin, "ann").status() == 204
-    for name in ["cy", "admin", "ann"] { expect name_lead(admin, path, name).status() == 404 }
-
-    expect outcome(name_lead(cy, path, "admin")) == "409 not_on_team"
-    expect name_lead(cy, path, "ann").status() == 204
-    expect team_of(cy, path) == "ann lead, cy member, dee member"
-
-    expect name_lead(cy, path, "dee").status() == 204 and name_lead(cy, path, "cy").status() == 403
-    expect outcome(name_lead(dee, path, "ann")) == "409 is_disabled"
-    expect team_of(cy, path) == "ann member, cy member, dee lead"
-  })
-}
-
-// ## A model of a team
-
-// Ann, Cy and Dee begin as in new_audit, and Bo hasn't been invited.
-type Person = ann | bo | cy | dee
-
-type TeamModel {
-  lead: Person = :ann,
-  team: List<Person> = [:ann, :cy],
-  accounts: Set<Person> = Set.of([:ann, :cy, :dee]),
-  joined: Set<Person> = Set.of([:ann, :cy, :dee]),
-  disabled: Set<Person> = Set(),
-}
-
-fn TeamModel.status_for(self, reader: Person) -> Text {
-  if not @joined.has(reader) or @disabled.has(reader) { return "401" }
-  if @team.has(reader) { "200" } else { "404" }
-}
-
-fn TeamModel.add(edit self, caller: Person, added: Person) -> Text {
-  if @status_for(caller) != "200" { return @status_for(caller) }
-  if caller != @lead { return "403" }
-  if not @accounts.has(added) { return "404" }
-  if not @joined.has(added) { return "409 not_joined" }
-  if @disabled.has(added) { return "409 is_disabled" }
-  @team.push_unique(added)
-  "204"
-}
-
-fn TeamModel.remove(edit self, caller: Person, removed: Person) -> Text {
-  if @status_for(caller) != "200" { return @status_for(caller) }
-  if caller != @lead { return "403" }
-  if removed == @lead { return "409 is_lead" }
-  if not @team.has(removed) { return "404" }
-  @team.retain(person => person != removed)
-  "204"
-}
-
-fn TeamModel.name_lead(edit self, caller: Person, named: Person) -> Text {
-  if @status_for(caller) != "200" { return @status_for(caller) }
-  if named == @lead { return "204" }
-  if caller != @lead and not @disabled.has(@lead) { return "403" }
-  if not @team.has(named) { return "409 not_on_team" }
-  if @disabled.has(named) { return "409 is_disabled" }
-  @lead = named
-  "204"
-}
-
-fn TeamModel.text(self) -> Text {
-  @team.map(person => "{person.name} {if person == @lead { "lead" } else { "member" }}").join(", ")
-}
-
-// A generated list of steps is seldom long enough to get anywhere, so each seed is one long walk.
-test "whatever happens to accounts and seats, only those whom a lead chose get in" {
-  set_time_limit(5m)
-  var rng = random.new(each(0..8))
-  with_server(() => {
-    Audit { admin, ann, cy, dee, path } = new_audit()
-    var model = TeamModel {}, code = "none yet"
-    var clients = Map<Person, TestClient>.of_pairs([(:ann, ann), (:cy, cy), (:dee, dee)])
-    clients[:bo] = anonymous()
-
-    for _ in 0..80 {
-      (other, person) = (Person.all[rng.below(4)], Person.all[rng.below(4)])
-      caller = if rng.below(2) == 0 { model.lead } else { other }
-      seat = "{path}/team/{person.name}"
-      match rng.below(28) {
-        0..=2 => if not model.joined.has(:bo) and not model.disabled.has(:bo) {
-          code = invite(admin, "bo").text_at("code")
-          model.accounts.add(:bo)
-        }
-        3 => if join(code, password_of("bo")).status() == 204 {
-          clients[:bo] = log_in("bo")
-          model.joined.add(:bo)
-        }
-        4 => if disable(admin, person.name).status() == 204 { model.disabled.add(person) }
-        5..=8 => expect outcome(clients[caller].delete(seat)) == model.remove(caller, person)
-        9..=16 => {
-          reply = name_lead(clients[caller], path, person.name)
-          expect outcome(reply) == model.name_lead(caller, person)
-        }
-        else => {
-          added = clients[caller].put(seat, "")
-          expect outcome(added) == model.add(caller, person)
-          if added.status() == 204 { expect clients[person].get(path).status() == 200 }
-        }
-      }
-
-      expect outcome(clients[person].get(path)) == model.status_for(person)
-      if model.status_for(other) == "200" {
-        expect team_of(clients[other], path) == model.text()
-
-        // The list says truly who can get in.
-        team = clients[other].get("{path}/team")
-        for i, seated in model.team {
-          expect team.json_at("items.{i}.is_disabled") == "{model.status_for(seated) != "200"}"
-        }
-      }
-    }
-  })
-}
-
 // ## Entries
 
 data Sent is json.Json { reference: Text, amount_cents: Int, description: Text = "" }
@@ -366,13 +52,13 @@ fn send_entries(sender: TestClient, path: Str, entries: [Sent]) -> Reply {
   sender.post("{path}/entries", "\{\"entries\":{json.encode(entries)}}")
 }
 
-fn send(sender: TestClient, path: Str, amounts: [(Str, Int)]) -> Reply {
+pub fn send(sender: TestClient, path: Str, amounts: [(Str, Int)]) -> Reply {
   entries = amounts.map(((reference, amount_cents)) => Sent { reference, amount_cents })
   send_entries(sender, path, entries)
 }
 
 // Returns the counts of entries, cents, selected entries and points.
-fn totals(client: TestClient, path: Str) -> List<Int> {
+pub fn totals(client: TestClient, path: Str) -> List<Int> {
   shown = client.get(path)
   names: List<Text> = ["entry_count", "total_cents", "selected_count", "point_count"]
   names.map(name => shown.int_at("totals.{name}"))
@@ -564,7 +250,7 @@ test "the running total is exact up to the largest Int, and is refused past it" 
 
 // ## Reports
 
-fn references_in(page: Reply) -> List<Text> {
+pub fn references_in(page: Reply) -> List<Text> {
   List.filled_by(page.int_at("items.size"), i => page.text_at("items.{i}.reference"))
 }
 
@@ -1395,48 +1081,6 @@ test "a batch's new entries get consecutive positions while others are sending" 
   })
 }
 
-// Holds up the commit of any new entry, since the database's rules take turns by this table. It
-// locks only the rows that an earlier batch wrote, so that a change to the team isn't held up too.
-fn hold_commits(time: Duration) {
-  // A transaction may not sleep, so it passes the time in slow statements.
-  set_peer("sql", :slow(20ms))
-  until = Clock.monotonic() + time
-  with db.Pool = db.new_pool(), db.Db = test_db.of_scene() {
-    db.transaction(tx => {
-      _ = tx.all<Int>(
-        "select id from st_rule_turns where xmin in (select xmin from entry) for update"
-      )
-      while Clock.monotonic() < until { _ = tx.one<Int>("select 1") }
-    })
-  }
-}
-
-test "a removal waits for the teammate's batch, so nothing of theirs is saved afterward" {
-  with_server(() => {
-    ann = new_auditor("ann")
-    path = new_engagement(ann, 100, 30)
-    bo = new_teammate(ann, path, "bo")
-    _ = send(bo, path, [("a", 1)])
-
-    (_, sent, at_removal) = tasks.all(
-      () => hold_commits(3s),
-      () => {
-        wait(1s)
-        send(bo, path, [("b", 1)])
-      },
-      () => {
-        wait(2s)
-        expect ann.delete("{path}/team/bo").status() == 204
-        totals(ann, path)
-      },
-    )
-
-    expect sent.status() == 200 and at_removal == [2, 2, 0, 0]
-    expect send(bo, path, [("c", 1)]).status() == 404
-    expect totals(ann, path) == at_removal
-  })
-}
-
 test "whatever fails, a place that was given stays, and a retry counts each entry once" {
   set_time_limit(5m)
   with_server(() => {
@@ -1456,87 +1100,6 @@ test "whatever fails, a place that was given stays, and a retry counts each entr
     }
 
     expect_sound(admin, path, 100, 30, ledger_lines)
-  })
-}
-
-test "when two teammates take over from a disabled lead at once, only the first does" {
-  set_time_limit(5m)
-  with_server(() => {
-    Audit { admin, ann, cy, dee, path } = new_audit()
-    expect ann.put("{path}/team/dee", "").status() == 204
-    expect disable(admin, "ann").status() == 204
-
-    // Slow statements keep the two in step, so that each begins before the other has committed.
-    set_peer("sql", :slow(20ms))
-    (by_cy, by_dee) = simulate(only: [], () => {
-      tasks.all(() => name_lead(cy, path, "cy"), () => name_lead(dee, path, "dee"))
-    })
-
-    expect "{outcome(by_cy)}, {outcome(by_dee)}: {team_of(cy, path)}" is "204, 403: ann member, cy lead, dee member"
-      | "403, 204: ann member, cy member, dee lead"
-  })
-}
-
-test "a handover and the removal of its successor take turns, and turn away no batch" {
-  set_time_limit(5m)
-  with_server(() => {
-    Audit { ann, cy, path, .. } = new_audit()
-    (named, removed, sent) = simulate(
-      only: [],
-      () => tasks.all(
-        () => name_lead(ann, path, "cy"),
-        () => ann.delete("{path}/team/cy"),
-        () => send(ann, path, [("a", 1)]),
-      ),
-    )
-
-    expect sent.status() == 200
-    expect "{outcome(named)}, {outcome(removed)}: {team_of(ann, path)}" is "204, 403: ann member, cy lead"
-      | "409 not_on_team, 204: ann lead"
-    expect (cy.get(path).status() == 200) == (named.status() == 204)
-  })
-}
-
-test "a handover or an addition that waits for a batch sees who was disabled meanwhile" {
-  with_server(() => {
-    Audit { admin, ann, path, .. } = new_audit()
-    name = each("cy", "dee")  // Cy is named the lead, or else Dee is added.
-    _ = send(ann, path, [("a", 1)])
-    (_, _, named) = tasks.all(
-      () => hold_commits(4s),
-      () => {
-        wait(1s)
-        expect send(ann, path, [("b", 1)]).status() == 200
-      },
-      () => tasks.all(
-        () => {
-          wait(2s)
-          if name == "cy" { name_lead(ann, path, name) } else { ann.put("{path}/team/{name}", "") }
-        },
-        () => {
-          wait(3s)
-          expect disable(admin, name).status() == 204
-        },
-      ).0,
-    )
-
-    expect outcome(named) == "409 is_disabled" and team_of(ann, path) == "ann lead, cy member"
-  })
-}
-
-test "whatever fails, a handover leaves one lead, and a retry finishes it" {
-  set_time_limit(5m)
-  with_server(() => {
-    admin = log_in("admin")
-    path = new_engagement(admin, 100, 30)
-    _ = new_teammate(admin, path, "cy")
-    first = simulate(() => name_lead(admin, path, "cy"))
-
-    team = team_of(admin, path)
-    expect team == "admin member, cy lead"
-      or (team == "admin lead, cy member" and first.end is not :status(204))
-    expect name_lead(admin, path, "cy").status() == 204
-    expect team_of(admin, path) == "admin member, cy lead"
   })
 }
 
@@ -1988,25 +1551,6 @@ test "an upgrade drops the seats of those who haven't joined, and no others" {
 }
 
 // ## Access
-
-test "a team carries on as it is when its lead is disabled" {
-  with_server(() => {
-    (ann, admin) = (new_auditor("ann"), log_in("admin"))
-    path = new_engagement(ann, 100, 30)
-    bo = new_teammate(ann, path, "bo")
-    _ = send(ann, path, [("a", 40)])
-    team = bo.get("{path}/team").body
-    expect disable(admin, "ann").status() == 204
-
-    expect ann.get(path).status() == 401 and send(ann, path, [("b", 1)]).status() == 401
-    expect send(bo, path, [("b", 100)]).int_at("entries.0.place.position") == 2
-    expect references_in(bo.get("{path}/selection")) == ["a", "b"]
-    expect bo.delete("{path}/team/ann").status() == 403
-    expect admin.put("{path}/team/admin", "").status() == 404
-    marked = team.replace(`"lead","is_disabled":false`, `"lead","is_disabled":true`)
-    expect bo.get("{path}/team").body == marked and bo.get(path).text_at("set_by") == "ann"
-  })
-}
 
 fn set_up_team(name: Str) -> Customer {
   lead = new_auditor(name)

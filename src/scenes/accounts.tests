@@ -7,10 +7,11 @@ import server/scenarios {
 }
 import server/test_db
 import /src/main {
-  Audit, before_totals_were_checked, database_keys, new_audit, old_ledger, start_server,
-  with_old_database, with_server,
+  before_totals_were_checked, database_keys, old_ledger, start_server, with_old_database,
+  with_server,
 }
 import ./replies { outcome }
+import ./teams { Audit, new_audit }
 
 with scenarios, Keys, KeyChecks = database_keys()
 
