@@ -1,16 +1,13 @@
 // These tests run the real server beside an empty database, on a simulated network and clock.
 import csv
 import error
-import json
 import keys { FakeKeys, KeyChecks }
 import sql
-import tasks
 import server/access_test { Customer }
 import server/db { Schema }
 import server/request_search
 import server/scenarios {
-  Reply, TestClient, anonymous, as_user, becomes_true, day, move_clock, run_command, set_peer,
-  start, wait,
+  Reply, TestClient, anonymous, as_user, becomes_true, day, run_command, set_peer, start, wait,
 }
 import server/test_db
 import server/two_worlds
@@ -19,7 +16,9 @@ import ./scenes/accounts { disable, invite, log_in, new_auditor, password_of, tr
 import ./scenes/closing { close, new_payables }
 import ./scenes/engagements as engagements_scenes { new_engagement, try_create }
 import ./scenes/entries as entries_scenes { Sent, send, send_amounts, send_entries, totals }
-import ./scenes/replies { expect_nul_in, outcome }
+import ./scenes/evaluation as evaluation_scenes { evaluate }
+import ./scenes/findings as findings_scenes { Audited, audited, finding_at, findings_in, record }
+import ./scenes/replies { outcome }
 import ./scenes/teams as teams_scenes { Audit, name_lead, new_audit, new_teammate, team_of }
 
 with scenarios, Keys, KeyChecks = database_keys()
@@ -69,7 +68,7 @@ test "entries and the selection are listed in the order they were placed, a page
   })
 }
 
-fn rows_in(download: Reply) -> List<List<Text>> {
+pub fn rows_in(download: Reply) -> List<List<Text>> {
   expect download.status() == 200 and download.body.starts_with("\u{feff}")
   csv.rows(download.body.trim_prefix("\u{feff}"), ',')
 }
@@ -282,114 +281,6 @@ test "a download fails if it doesn't have as many entries as were selected" {
 
 // ## Findings
 
-data Audited is json.Json {
-  position: Int,
-  audited_cents: Int,
-  note: Text? = none,
-  revision: Int? = none,
-}
-
-fn audited(position: Int, audited_cents: Int, revision: Int? = none) -> Audited {
-  Audited { position, audited_cents, revision }
-}
-
-fn record(caller: TestClient, path: Str, found: [Audited]) -> Reply {
-  caller.post("{path}/findings", "\{\"findings\":{json.encode(found)}}")
-}
-
-// Returns a finding as a line such as "10.2 ann 100000", which begins with its position and
-// revision.
-fn finding_at(reply: Reply, at: Str) -> Text {
-  "{reply.int_at("{at}.position")}.{reply.int_at("{at}.revision")} "
-    + "{reply.text_at("{at}.recorded_by")} {reply.int_at("{at}.audited_cents")}"
-}
-
-fn findings_in(page: Reply) -> List<Text> {
-  List.filled_by(page.int_at("items.size"), i => finding_at(page, "items.{i}"))
-}
-
-test "any teammate records a finding for a selected entry, and a refused batch saves nothing" {
-  with_server(() => {
-    Audit { admin, ann, cy, dee, path } = new_payables()
-    first = Audited { position: 1, audited_cents: 1_150_000, note: "Billed twice in part" }
-    expect record(cy, path, [first]).status() == 204
-
-    five = audited(5, 100_000)
-    for position in [6, 102, 0, -5] {
-      reply = record(cy, path, [five, audited(position, 100_000)])
-      expect outcome(reply) == "409 not_selected at findings[1].position"
-    }
-
-    expect outcome(record(cy, path, [five, five])) == "400 at findings[1].position"
-    twice = [audited(6, 1), five, audited(5, 1, 2)]
-    expect outcome(record(cy, path, twice)) == "400 at findings[2].position"
-    expect outcome(record(cy, path, [audited(5, -1)])) == "400 at findings[0].audited_cents"
-    expect_nul_in("findings[0].note", record(cy, path, [Audited { ..five, note: "a\u{0}" }]))
-    long = Audited { ..five, note: "é".repeat(500) + "x" }
-    expect outcome(record(cy, path, [long])) == "400 at findings[0].note"
-    expect record(cy, path, []).status() == 204
-    for outsider in [dee, admin] {
-      expect record(outsider, path, [five]).status() == 404
-      expect outsider.get("{path}/findings").status() == 404
-    }
-
-    listed = ann.get("{path}/findings")
-    expect findings_in(listed) == ["1.1 cy 1150000"]
-    expect listed.text_at("items.0.note") == "Billed twice in part"
-    expect listed.text_at("items.0.recorded_at").starts_with("2027-03-01")
-
-    // Another engagement has its own selection and its own revisions.
-    other = new_engagement(ann, 100, 30)
-    send_amounts(ann, other, [30, 0, 0, 0, 0])
-    expect outcome(record(ann, other, [five])) == "409 not_selected at findings[0].position"
-    expect record(ann, other, [Audited { ..audited(1, 0), note: "é".repeat(500) }]).status() == 204
-    expect findings_in(ann.get("{other}/findings")) == ["1.1 ann 0"]
-  })
-}
-
-test "a correction takes the next revision, and any saved one can be sent again" {
-  with_server(() => {
-    Audit { ann, cy, path, .. } = new_payables()
-    for revision in [2, 0, -1, Int.max_value()] {
-      expect outcome(record(cy, path, [audited(10, 50_000, revision)]))
-        == "409 wrong_revision at findings[0].revision"
-    }
-
-    batch = [audited(10, 50_000), audited(5, 90_000, 1)]
-    expect record(cy, path, batch).status() == 204
-    expect close(ann, path, 11_200_000).status() == 204
-    for wrong in [
-      audited(10, 100_000),
-      audited(10, 100_000, 3),
-      audited(10, 50_000, 3),
-      Audited { ..batch[0], note: "Another note" },
-    ] {
-      reply = record(ann, path, [audited(15, 1), wrong])
-      expect outcome(reply) == "409 wrong_revision at findings[1].revision"
-    }
-
-    expect record(ann, path, [audited(10, 100_000, 2)]).status() == 204
-    before = ann.get("{path}/findings")
-    expect findings_in(before) == ["5.1 cy 90000", "10.1 cy 50000", "10.2 ann 100000"]
-
-    move_clock(day)
-    expect record(ann, path, batch).status() == 204
-    expect record(cy, path, [Audited { ..audited(10, 100_000, 2), note: "" }]).status() == 204
-    expect outcome(record(cy, path, [audited(10, 100_000, 1)]))
-      == "409 wrong_revision at findings[0].revision"
-    expect outcome(record(cy, path, [audited(10, 50_000, 2)]))
-      == "409 wrong_revision at findings[0].revision"
-    expect ann.get("{path}/findings").body == before.body
-
-    // A repeat can share a batch with a correction, even one that restores an earlier amount.
-    expect record(cy, path, [batch[1], audited(10, 50_000, 3)]).status() == 204
-    first = ann.get("{path}/findings?limit=2")
-    expect findings_in(first) == ["5.1 cy 90000", "10.1 cy 50000"]
-    expect findings_in(ann.get("{path}/findings?after={first.text_at("next")}"))
-      == ["10.2 ann 100000", "10.3 cy 50000"]
-  })
-}
-
 test "the lists show each entry's latest finding, and the download shows none" {
   with_server(() => {
     Audit { ann, cy, path, .. } = new_payables()
@@ -417,295 +308,9 @@ test "the lists show each entry's latest finding, and the download shows none" {
   })
 }
 
-test "of two rival corrections, only the first is accepted" {
-  set_time_limit(5m)
-  with_server(() => {
-    Audit { ann, cy, path, .. } = new_audit()
-    send_amounts(ann, path, [100])
-    expect record(ann, path, [audited(1, 100)]).status() == 204
-
-    set_peer("sql", :slow(20ms))
-    (by_ann, by_cy) = simulate(
-      only: [],
-      () => tasks.all(
-        () => record(ann, path, [audited(1, 70, 2)]),
-        () => record(cy, path, [audited(1, 80, 2)]),
-      ),
-    )
-
-    saved = findings_in(ann.get("{path}/findings")).join(", ")
-    expect "{outcome(by_ann)}, {outcome(by_cy)}: {saved}" is "204, 409 wrong_revision at findings[0].revision: 1.1 ann 100, 1.2 ann 70"
-      | "409 wrong_revision at findings[0].revision, 204: 1.1 ann 100, 1.2 cy 80"
-  })
-}
-
-test "whatever fails, accepted findings and closings stay, and a retry saves each once" {
-  set_time_limit(5m)
-  with_server(() => {
-    admin = log_in("admin")
-    path = new_engagement(admin, 100, 30)
-    send_amounts(admin, path, [100, 100])
-    batch = [audited(1, 70), audited(2, 80)]
-    whole: List<Text> = ["1.1 admin 70", "2.1 admin 80"]
-    (recorded, closed) =
-      simulate(() => tasks.all(() => record(admin, path, batch), () => close(admin, path, 200)))
-
-    saved = findings_in(admin.get("{path}/findings"))
-    expect saved == whole or (saved.is_empty() and recorded.end is not :status(204))
-    expect admin.get(path).json_at("closed_by") == `"admin"` or closed.end is not :status(204)
-
-    expect record(admin, path, batch).status() == 204 and close(admin, path, 200).status() == 204
-    expect findings_in(admin.get("{path}/findings")) == whole
-    expect outcome(send(admin, path, [("late", 1)])) == "409 closed at late"
-  })
-}
-
-// ## The evaluation
-
-fn evaluate(
-  caller: TestClient,
-  path: Str,
-  confidence: Int = 95,
-  tolerable: Int = 0,
-  trivial: Int? = none,
-) -> Reply {
-  threshold = if trivial is some(cents) { "&trivial_cents={cents}" } else { "" }
-  caller.get("{path}/evaluation?confidence={confidence}&tolerable_cents={tolerable}{threshold}")
-}
-
-// Returns what's found, what's projected, the upper limit, what's understated and how many entries
-// have a trivial overstatement.
-fn figures(evaluation: Reply) -> List<Int> {
-  names: List<Text> = ["found", "projected", "upper_limit", "understated"]
-  names.map(name => evaluation.int_at("{name}_cents")) + [evaluation.int_at("trivial_count")]
-}
-
-fn is_acceptable(evaluation: Reply) -> Bool { evaluation.json_at("is_acceptable") == "true" }
-
-test "an evaluation waits for the closing and the findings, and follows each correction" {
-  with_server(() => {
-    Audit { admin, ann, cy, dee, path } = new_payables()
-    expect record(cy, path, [audited(1, 1_150_000)]).status() == 204
-    expect outcome(evaluate(cy, path)) == "409 not_closed"
-    for outsider in [dee, admin] { expect evaluate(outsider, path).status() == 404 }
-    expect close(ann, path, 11_200_000).status() == 204
-    expect outcome(evaluate(cy, path)) == "409 findings_missing"
-
-    batch = [audited(5, 90_000), audited(10, 50_000), audited(15, 130_000)]
-      + List.filled_by(17, i => audited(20 + 5 * i, 100_000))
-    expect record(cy, path, batch).status() == 204
-    expect evaluate(cy, path, 95, 2_000_000).body
-      == `{"found_cents":110000,"projected_cents":350000,"upper_limit_cents":2065000,`
-        + `"understated_cents":30000,"trivial_count":0,"is_acceptable":false}`
-    at_90 = evaluate(ann, path, 90, 2_000_000)
-    expect figures(at_90) == [110_000, 350_000, 1_672_000, 30_000, 0] and is_acceptable(at_90)
-
-    for confidence in [50, 99] { expect evaluate(cy, path, confidence).status() == 200 }
-    for query in [
-      "confidence=49&tolerable_cents=0",
-      "confidence=100&tolerable_cents=0",
-      "confidence=95.5&tolerable_cents=0",
-      "confidence=95&tolerable_cents=-1",
-      "confidence=95",
-      "tolerable_cents=0",
-    ] {
-      expect cy.get("{path}/evaluation?{query}").status() == 400
-      expect dee.get("{path}/evaluation?{query}").status() == 404
-    }
-
-    expect record(ann, path, [audited(10, 100_000, 2)]).status() == 204
-    expect record(cy, path, batch).status() == 204
-    listed = findings_in(cy.get("{path}/findings"))
-    expect listed.size == 22 and listed[2..4].join(", ") == "10.1 cy 50000, 10.2 ann 100000"
-    expect figures(evaluate(cy, path)) == [60_000, 100_000, 1_637_500, 30_000, 0]
-    expect is_acceptable(evaluate(cy, path, 95, 1_637_500))
-    expect not is_acceptable(evaluate(cy, path, 95, 1_637_499))
-  })
-}
-
-// Closes a ledger whose start is 1, and records these amounts for its first selected entries.
-fn new_audited(lead: TestClient, interval: Int, amounts: [Int], audited_cents: [Int]) -> Text {
-  path = new_engagement(lead, interval, 1)
-  send_amounts(lead, path, amounts)
-  expect close(lead, path, amounts.sum()).status() == 204
-
-  selection = rows_in(lead.get("{path}/selection.csv"))[1..].filter_map(cells => cells[0].to_int())
-  found = List.filled_by(audited_cents.size, i => audited(selection[i], audited_cents[i]))
-  for batch in found.chunks(1_000) { expect record(lead, path, batch).status() == 204 }
-  path
-}
-
-test "an evaluation rounds up, and is capped at what the unselected entries could hide" {
-  with_server(() => {
-    (ann, most) = (new_auditor("ann"), Int.max_value())
-    rounded = new_audited(ann, 1_000, List.filled(100, 300), [200] + List.filled(29, 300))
-    expect figures(evaluate(ann, rounded)) == [100, 334, 3_585, 0, 0]
-
-    capped = new_audited(ann, 1_000, [1_000, 5_000, 400, 400], [900, 5_000, 0])
-    expect figures(evaluate(ann, capped)) == [500, 900, 900, 0, 0]
-    largest = new_audited(ann, most, [3, most - 3], [2])
-    expect figures(evaluate(ann, largest)) == [1, 3074457345618258603, 9223372036854775805, 0, 0]
-
-    empty = evaluate(ann, new_audited(ann, 1_000, [], []))
-    expect figures(empty) == [0, 0, 0, 0, 0] and is_acceptable(empty)
-  })
-}
-
-test "an evaluation is refused once its understatements pass the largest Int" {
-  with_server(() => {
-    (ann, most) = (new_auditor("ann"), Int.max_value())
-    path = new_audited(ann, 1, [1, 1], [most, 2])
-    expect figures(evaluate(ann, path)) == [0, 0, 0, most, 0]
-    expect record(ann, path, [audited(2, 3, 2)]).status() == 204
-    expect outcome(evaluate(ann, path)) == "409 total_too_large"
-  })
-}
-
-test "too many misstatements are only reported once every finding is in" {
-  set_time_limit(2m)
-  with_server(() => {
-    ann = new_auditor("ann")
-
-    // The odd positions are selected, and the last of them has no finding.
-    path = new_audited(ann, 2, List.filled(2_003, 1), List.filled(1_001, 0))
-    expect record(ann, path, [audited(1, 0, 2)]).status() == 204
-    expect outcome(evaluate(ann, path)) == "409 findings_missing"
-    expect record(ann, path, [audited(2_003, 1)]).status() == 204
-    expect outcome(evaluate(ann, path)) == "409 too_many_misstatements"
-    expect record(ann, path, [audited(1, 1, 3)]).status() == 204
-    expect figures(evaluate(ann, path)) == [1_000, 2_000, 2_001, 0, 0]
-  })
-}
-
-test "an evaluation fails if it doesn't have as many entries as were selected" {
-  with_server(() => {
-    ann = new_auditor("ann")
-    path = new_audited(ann, 100, [100], [100])
-    run_by_hand("alter table engagement disable trigger user")
-    run_by_hand("update engagement set selected_count = 2")
-    expect evaluate(ann, path).status() == 500
-  })
-}
-
-// Each statement takes 20 ms, so these delays put each write before, among and after the reads.
-test "an evaluation sees all of a batch of corrections or none, and outlasts a handover" {
-  set_time_limit(2m)
-  with_server(() => {
-    (ann, cy) = (new_auditor("ann"), new_auditor("cy"))
-    var seen = Set<Int>()
-    for delay in 0..30 {
-      path = new_audited(ann, 100, [100, 100], [90, 100])
-      expect ann.put("{path}/team/cy", "").status() == 204
-      set_peer("sql", :slow(20ms))
-      (evaluation, corrected, named) = tasks.all(
-        () => {
-          wait(delay * 10ms)
-          evaluate(cy, path)
-        },
-        () => record(ann, path, [audited(1, 100, 2), audited(2, 70, 2)]),
-        () => name_lead(ann, path, "cy"),
-      )
-
-      set_peer("sql", :ok)
-      expect corrected.status() == 204 and named.status() == 204
-      expect figures(evaluation) is [10, 10, 10, 0, 0] | [30, 30, 30, 0, 0]
-      seen.add(figures(evaluation)[0])
-    }
-
-    expect seen.size == 2
-  })
-}
-
-test "a threshold passes over each entry's latest overstatement, for that request alone" {
-  with_server(() => {
-    Audit { ann, cy, path, .. } = new_payables()
-    expect close(ann, path, 11_200_000).status() == 204
-    batch = [audited(1, 1_199_950), audited(5, 99_900), audited(10, 50_000), audited(15, 99_899)]
-      + List.filled_by(17, i => audited(20 + 5 * i, if i == 0 { 100_040 } else { 100_000 }))
-    expect record(cy, path, batch).status() == 204
-
-    // Requests with no threshold come first and last, so none can have left its own behind.
-    (tolerable, in_full) = (1_938_283, [50_251, 251_055, 1_939_063, 40, 0])
-    cases: List<(Int?, [Int; 5], Bool)> = [
-      (none, in_full, false),
-      (0, in_full, false),
-      (49, in_full, false),
-      (50, [50_251, 251_005, 1_939_013, 40, 1], false),
-      (99, [50_251, 251_005, 1_939_013, 40, 1], false),
-      (100, [50_251, 250_505, 1_938_283, 40, 2], true),
-      (101, [50_251, 250_000, 1_937_500, 40, 3], true),
-      (none, in_full, false),
-    ]
-    for (trivial, expected, acceptable) in cases {
-      evaluation = evaluate(cy, path, 95, tolerable, trivial)
-      expect figures(evaluation) == expected and is_acceptable(evaluation) == acceptable
-    }
-
-    expect record(ann, path, [audited(5, 99_000, 2), audited(15, 99_999, 2)]).status() == 204
-    corrected = evaluate(cy, path, 95, tolerable, trivial: 100)
-    expect figures(corrected) == [51_051, 255_000, 1_945_250, 40, 2]
-      and not is_acceptable(corrected)
-  })
-}
-
-test "a threshold is a whole number of 0 or more, and waives no closing or finding" {
-  with_server(() => {
-    Audit { ann, cy, dee, path, .. } = new_payables()
-    for trivial in ["-1", "1.5", "abc", "", "1e2", "9223372036854775808", "1&trivial_cents=2"] {
-      asked = "{path}/evaluation?confidence=95&tolerable_cents=0&trivial_cents={trivial}"
-      expect outcome(cy.get(asked)) == "400 at trivial_cents" and dee.get(asked).status() == 404
-    }
-
-    most = Int.max_value()
-    expect outcome(evaluate(cy, path, trivial: most)) == "409 not_closed"
-    expect close(ann, path, 11_200_000).status() == 204
-    expect outcome(evaluate(cy, path, trivial: most)) == "409 findings_missing"
-  })
-}
-
-test "the cap includes trivial overstatements, and an entry that's right isn't one" {
-  with_server(() => {
-    ann = new_auditor("ann")
-    capped = new_audited(ann, 1_000, [1_000, 5_000, 400, 400], [999, 5_000, 0])
-    expect figures(evaluate(ann, capped, trivial: 1)) == [401, 801, 801, 0, 1]
-
-    clean = new_audited(ann, 1_000, List.filled(100, 100), List.filled(10, 100))
-    expect figures(evaluate(ann, clean, trivial: Int.max_value())) == [0, 0, 3_000, 0, 0]
-  })
-}
-
-test "no threshold makes a ledger acceptable once more than the tolerable amount is found" {
-  with_server(() => {
-    ann = new_auditor("ann")
-
-    // The first four are overstated by 3,600 in all, and a clean sample's limit would be 3,000.
-    path = new_audited(ann, 1_000, List.filled(4, 1_000) + [1, 999], List.filled(4, 100) + [1])
-    for (tolerable, acceptable) in [(3_599, false), (3_600, true)] {
-      raised = evaluate(ann, path, 95, tolerable, trivial: 900)
-      expect figures(raised) == [3_600, 3_600, 3_600, 0, 4] and is_acceptable(raised) == acceptable
-    }
-  })
-}
-
-test "no threshold makes a wholly false ledger acceptable" {
-  set_time_limit(2m)
-  with_server(() => {
-    ann = new_auditor("ann")
-
-    // Like test/servers.py's ledger of 20,000, this has 100 selected, each of them worth nothing.
-    path = new_audited(ann, 5_000, List.filled(1_000, 500), List.filled(100, 0))
-    worthless = evaluate(ann, path, tolerable: 50_000, trivial: 500)
-    expect figures(worthless) == [50_000, 50_000, 500_000, 0, 100] and not is_acceptable(worthless)
-
-    // With no threshold, these five would project to 5,000, which is over the cap.
-    capped = new_audited(ann, 1_000, List.filled(41, 100), List.filled(5, 0))
-    expect figures(evaluate(ann, capped, trivial: 100)) == [500, 500, 4_100, 0, 5]
-  })
-}
-
 // ## The database's own rules
 
-fn run_by_hand(statement: sql.Statement) {
+pub fn run_by_hand(statement: sql.Statement) {
   with db.Pool = db.new_pool(), db.Db = test_db.of_scene() { _ = db.execute(statement) }
 }
 
