@@ -1,25 +1,17 @@
 // These tests run the real server beside an empty database, on a simulated network and clock.
-import csv
 import error
 import keys { FakeKeys, KeyChecks }
 import sql
-import server/access_test { Customer }
 import server/db { Schema }
-import server/request_search
-import server/scenarios {
-  Reply, TestClient, anonymous, as_user, becomes_true, day, run_command, set_peer, start, wait,
-}
+import server/scenarios { anonymous, as_user, becomes_true, day, run_command, start }
 import server/test_db
-import server/two_worlds
 import ./sampling { Totals }
-import ./scenes/accounts { disable, invite, log_in, new_auditor, password_of, try_log_in }
-import ./scenes/closing { close, new_payables }
-import ./scenes/engagements as engagements_scenes { new_engagement, try_create }
-import ./scenes/entries as entries_scenes { Sent, send, send_amounts, send_entries, totals }
-import ./scenes/evaluation as evaluation_scenes { evaluate }
-import ./scenes/findings as findings_scenes { Audited, audited, finding_at, findings_in, record }
-import ./scenes/replies { outcome }
-import ./scenes/teams as teams_scenes { Audit, name_lead, new_audit, new_teammate, team_of }
+import ./scenes/accounts { invite, new_auditor, password_of, try_log_in }
+import ./scenes/closing { close }
+import ./scenes/engagements as engagements_scenes { new_engagement }
+import ./scenes/entries as entries_scenes { send, send_amounts, totals }
+import ./scenes/findings as findings_scenes { audited, findings_in, record }
+import ./scenes/teams as teams_scenes { new_audit, team_of }
 
 with scenarios, Keys, KeyChecks = database_keys()
 
@@ -43,269 +35,6 @@ pub fn with_old_database(steps: [db.Step], rows: [Sql], scene: fn()) {
 pub fn start_server(settings: [Text] = []) {
   start(settings)
   expect becomes_true(30s, () => anonymous().get("/healthz").end is :status(200))
-}
-
-// ## Reports
-
-pub fn references_in(page: Reply) -> List<Text> {
-  List.filled_by(page.int_at("items.size"), i => page.text_at("items.{i}.reference"))
-}
-
-test "entries and the selection are listed in the order they were placed, a page at a time" {
-  with_server(() => {
-    ann = new_auditor("ann")
-    path = new_engagement(ann, 100, 30)
-    _ = send(ann, path, [("z", 30), ("y", 99)])
-    placed = send(new_teammate(ann, path, "bo"), path, [("x", 250), ("w", 0), ("v", 51)])
-    _ = send(ann, new_engagement(ann, 100, 30), [("elsewhere", 500)])
-    expect references_in(ann.get("{path}/entries")) == ["z", "y", "x", "w", "v"]
-
-    first = ann.get("{path}/selection?limit=2")
-    expect references_in(first) == ["z", "x"]
-    expect first.json_at("items.1.place") == placed.json_at("entries.0.place")
-    expect first.text_at("items.0.added_by") == "ann" and first.text_at("items.1.added_by") == "bo"
-    expect references_in(ann.get("{path}/selection?after={first.text_at("next")}")) == ["v"]
-  })
-}
-
-pub fn rows_in(download: Reply) -> List<List<Text>> {
-  expect download.status() == 200 and download.body.starts_with("\u{feff}")
-  csv.rows(download.body.trim_prefix("\u{feff}"), ',')
-}
-
-test "the download has each selected entry with its points, and no cell that would run" {
-  with_server(() => {
-    ann = new_auditor("ann")
-    path = new_engagement(ann, 100, 30)
-    header = "position,reference,description,amount_cents,cents_before,points,first_point,"
-      + "last_point,interval_cents"
-    expect rows_in(ann.get("{path}/selection.csv")).map(cells => cells.join(",")) == [header]
-
-    _ = send_entries(ann, path, [
-      Sent { reference: "007", amount_cents: 30, description: "Café, \"large\"\nto go" },
-      Sent { reference: "missed", amount_cents: 99 },
-      Sent { reference: "rent", amount_cents: 250, description: "=1+1" },
-    ])
-    _ = send(ann, new_engagement(ann, 1, 1), [("elsewhere", 1)])
-    download = ann.get("{path}/selection.csv")
-    expect download.header("content-type") == "text/csv; charset=utf-8"
-    expect download.header("content-disposition").contains("selection-of-3-entries.csv")
-    expect rows_in(download)[1..].map(cells => cells.join("|"))
-      == ["1|'007|Café, \"large\"\nto go|30|0|1|30|30|100", "3|rent|'=1+1|250|129|3|130|330|100"]
-  })
-}
-
-test "a download marks a reference that a spreadsheet would change, and the lists don't" {
-  with_server(() => {
-    ann = new_auditor("ann")
-    path = new_engagement(ann, 1, 1)
-    references: List<Text> = ["rent", "42", "MAR12", "1e5", "123456789012", "=A", "@a"]
-    _ = send_entries(ann, path, references.map(reference => Sent { reference, amount_cents: 1 }))
-
-    expect rows_in(ann.get("{path}/selection.csv"))[1..].map(cells => copy cells[1])
-      == ["rent", "42", "'MAR12", "'1e5", "'123456789012", "'=A", "'@a"]
-    expect references_in(ann.get("{path}/selection")) == references
-  })
-}
-
-test "a download marks a description that a spreadsheet would take for a date" {
-  with_server(() => {
-    ann = new_auditor("ann")
-    path = new_engagement(ann, 1, 1)
-    _ = send_entries(ann, path, [
-      Sent { reference: "rent", amount_cents: 1, description: "Dec 31" },
-    ])
-    expect rows_in(ann.get("{path}/selection.csv"))[1][2] == "'Dec 31"
-  })
-}
-
-// Ways to write a date, a time, a number or a formula, all of which a spreadsheet would convert.
-fn convertible_texts() -> List<Text> {
-  var texts: List<Text> = ["12 pm", "9:30 AM", "10:30", "1/2", "3-4", "007", "1e5", "50%", "=1+1"]
-  for month in ["Mar", "March", "SEPT", "dec", "Okt", "août"] {
-    for gap in ["", " ", "-", "/"] {
-      texts.append(["{month}{gap}12", "{month}{gap}2026", "1{gap}{month}", "1{gap}{month}{gap}26"])
-    }
-  }
-
-  texts
-}
-
-test "no cell of a download would be converted, and its text can be read back exactly" {
-  with_server(() => {
-    ann = new_auditor("ann")
-    path = new_engagement(ann, 1, 1)
-    texts = convertible_texts()
-    entries = texts.map(text => Sent { reference: text, amount_cents: 1, description: text })
-    expect send_entries(ann, path, entries).status() == 200
-
-    rows = rows_in(ann.get("{path}/selection.csv"))
-    for i, text in texts {
-      cells = rows[i + 1]
-      for cell in cells { expect cell.starts_with("'") or not texts.has(cell) }
-      expect csv.unescape_formula(cells[1]) == text and csv.unescape_formula(cells[2]) == text
-    }
-  })
-}
-
-test "a download of several batches has every selected entry once" {
-  with_server(() => {
-    ann = new_auditor("ann")
-    path = new_engagement(ann, 3, 1)
-    entries = List.filled_by(800, i => Sent { reference: "e{i}", amount_cents: 2 })
-    expect send_entries(ann, path, entries).status() == 200
-
-    // The points are 1, 4, 7 and so on, which miss every third entry.
-    expected = List.filled_by(800, i => i + 1).filter(n => n % 3 != 0).map(n => "{n}")
-    expect rows_in(ann.get("{path}/selection.csv"))[1..].map(cells => copy cells[0]) == expected
-  })
-}
-
-// Fills an engagement so that its download takes two batches, and the first is more than a
-// connection holds. Every entry is selected.
-fn new_long_selection(lead: TestClient) -> Text {
-  path = new_engagement(lead, 100, 30)
-  description = "x".repeat(400)
-  entries = List.filled_by(510, i => Sent { reference: "e{i}", amount_cents: 100, description })
-  expect send_entries(lead, path, entries).status() == 200
-  path
-}
-
-// Starts a download, stops reading it while `meanwhile` runs, and then reads the rest. `meanwhile`
-// is given the session that's downloading.
-fn download_slowly(name: Str, path: Str, meanwhile: fn(TestClient)) -> Reply {
-  login = try_log_in(name, password_of(name))
-  token = login.text_at("token")
-  request =
-    "GET {path}/selection.csv HTTP/1.1\r\nHost: 127.0.0.1\r\nAuthorization: Bearer {token}\r\n\r\n"
-  _ = scenarios.write("download", request, 0s)
-  wait(1s)
-  meanwhile(as_user(name).with_login(login))
-  [reply] = scenarios.write("download", "", 60s) else panic("one request gets one reply")
-  copy reply
-}
-
-test "a download leaves out entries that are placed after it began" {
-  with_server(() => {
-    ann = new_auditor("ann")
-    path = new_long_selection(ann)
-    before = ann.get("{path}/selection.csv")
-    download =
-      download_slowly("ann", path, _ => { expect send(ann, path, [("late", 100)]).status() == 200 })
-
-    expect download.header("content-disposition").contains("selection-of-510-entries.csv")
-    expect rows_in(download) == rows_in(before)
-    expect rows_in(ann.get("{path}/selection.csv")).size == rows_in(before).size + 1
-  })
-}
-
-// What can happen to an auditor or their session. Only the last three leave its access as it was.
-type Event =
-  | removed
-  | disabled
-  | disabled_as_lead
-  | signed_out
-  | new_password
-  | crowded_out
-  | signed_in_elsewhere
-  | signed_out_elsewhere
-  | made_lead
-
-test "a download goes on just when its session could begin another" {
-  with_server(() => {
-    (ann, admin, event) = (new_auditor("ann"), log_in("admin"), each(Event.all))
-    path = new_long_selection(ann)
-    elsewhere = new_teammate(ann, path, "bo")
-    if event is :disabled_as_lead { expect name_lead(ann, path, "bo").status() == 204 }
-
-    var has_access = true
-    download = download_slowly("bo", path, bo => {
-      change = `{"password": "the password of bo", "new_password": "a better one for bo"}`
-      match event {
-        :removed => expect ann.delete("{path}/team/bo").status() == 204
-        :disabled | :disabled_as_lead => expect disable(admin, "bo").status() == 204
-        :signed_out => _ = bo.post("/logout", "")
-        :new_password => _ = elsewhere.post("/password", change)
-        :crowded_out => for _ in 0..20 { _ = log_in("bo") }
-        :signed_in_elsewhere => for _ in 0..19 { _ = log_in("bo") }
-        :signed_out_elsewhere => _ = elsewhere.post("/logout", "")
-        :made_lead => expect name_lead(ann, path, "bo").status() == 204
-      }
-
-      has_access = bo.get(path).status() == 200
-    })
-
-    expect has_access == (event is :signed_in_elsewhere | :signed_out_elsewhere | :made_lead)
-    if has_access {
-      expect rows_in(download) == rows_in(ann.get("{path}/selection.csv"))
-    } else {
-      expect download.end is :truncated and not download.body.contains("e500")
-    }
-  })
-}
-
-test "a lead's download goes on after they hand over" {
-  with_server(() => {
-    ann = new_auditor("ann")
-    path = new_long_selection(ann)
-    _ = new_teammate(ann, path, "bo")
-    download =
-      download_slowly("ann", path, _ => { expect name_lead(ann, path, "bo").status() == 204 })
-
-    expect rows_in(download) == rows_in(ann.get("{path}/selection.csv"))
-  })
-}
-
-test "a download is cut off if the database goes away" {
-  with_server(() => {
-    path = new_long_selection(new_auditor("ann"))
-    download = download_slowly("ann", path, _ => set_peer("sql", :down))
-    expect download.end is :truncated
-  })
-}
-
-test "a download fails if it doesn't have as many entries as were selected" {
-  with_server(() => {
-    ann = new_auditor("ann")
-    path = new_engagement(ann, 100, 30)
-    _ = send(ann, path, [("a", 100), ("b", 100)])
-
-    // The tables' owner can turn their rules off.
-    run_by_hand("alter table engagement disable trigger user")
-    for count in [0, 1] {
-      run_by_hand("update engagement set entry_count = {count}")
-      expect ann.get("{path}/selection.csv").status() == 500
-    }
-  })
-}
-
-// ## Findings
-
-test "the lists show each entry's latest finding, and the download shows none" {
-  with_server(() => {
-    Audit { ann, cy, path, .. } = new_payables()
-    download = ann.get("{path}/selection.csv").body
-    expect record(cy, path, [audited(1, 1_150_000), audited(10, 50_000)]).status() == 204
-    expect record(ann, path, [audited(10, 100_000, 2)]).status() == 204
-    expect record(cy, path, [audited(10, 50_000)]).status() == 204
-    expect outcome(record(cy, path, [audited(5, 1), audited(6, 1)]))
-      == "409 not_selected at findings[1].position"
-
-    other = new_engagement(ann, 1, 1)
-    send_amounts(ann, other, [1, 1, 1, 1, 1])
-    expect record(ann, other, [audited(5, 1)]).status() == 204
-
-    entries = ann.get("{path}/entries")
-    expect finding_at(entries, "items.0.finding") == "1.1 cy 1150000"
-    expect entries.json_at("items.9.finding") == ann.get("{path}/findings").json_at("items.2")
-    for i in 1..9 { expect entries.json_at("items.{i}.finding") == "null" }
-
-    first = ann.get("{path}/selection?limit=2")
-    expect first.json_at("items") == "[{entries.json_at("items.0")},{entries.json_at("items.4")}]"
-    next = ann.get("{path}/selection?after={first.text_at("next")}")
-    expect finding_at(next, "items.0.finding") == "10.2 ann 100000"
-    expect ann.get("{path}/selection.csv").body == download
-  })
 }
 
 // ## The database's own rules
@@ -738,103 +467,4 @@ test "an upgrade drops the seats of those who haven't joined, and no others" {
     expect ann.get("/engagements/tenant:1").json_at("closed_by") == "null"
     expect new_auditor("eve").get("/engagements/tenant:1").status() == 404
   })
-}
-
-// ## Access
-
-fn set_up_team(name: Str) -> Customer {
-  lead = new_auditor(name)
-  path = new_engagement(lead, 100, 30, name)
-  closed = new_engagement(lead, 50, 5, "{name} again")
-  _ = send(lead, closed, [("{name} fees", 20)])
-  _ = close(lead, closed, 20)
-  _ = record(lead, closed, [audited(1, 15)])
-  expect evaluate(lead, closed).status() == 200
-  (member, leaver) = (new_teammate(lead, path, "{name}2"), new_teammate(lead, path, "{name}3"))
-  _ = send(member, path, [("{name} rent", 250), ("{name} wages", 500), ("{name} tea", 1)])
-  _ = record(member, path, [1, 2].map(at => Audited {
-    ..audited(at, 200, 1),
-    note: "{name} saw {at}",
-  }))
-
-  for list in ["/engagements", "{path}/entries", "{path}/selection", "{path}/findings"] {
-    _ = lead.get("{list}?after={lead.get("{list}?limit=1").text_at("next")}")
-  }
-
-  Customer {
-    people: [lead, member],
-    refused: [(member, "PUT DELETE /engagements/:engagement/team/*")],
-    leavers: [(leaver, lead.new_request("DELETE", "{path}/team/{name}3", ""))],
-  }
-}
-
-// This finds each route by itself, and fails if one team can see or change another's data.
-test "each route keeps teams apart" {
-  set_time_limit(5m)
-  access_test.run(with_server, set_up_team, [
-    // A lead may add any auditor.
-    :shared_input("PUT /engagements/:engagement/team/:name", "name"),
-    :shared_input("POST /join", "code"),  // It works for whoever was handed it.
-    :untested("/auditors/*"),             // Only the admin can call these, as the first tests show.
-  ])
-}
-
-// The access test looks for a team's own words. These also notice a count, an order or a refusal.
-test "nobody outside its team can tell that an engagement exists, not even the admin" {
-  set_time_limit(5m)
-  two_worlds.run(with_server, worlds => {
-    (ann, bo, admin) = (new_auditor("ann"), new_auditor("bo"), log_in("admin"))
-    _ = new_engagement(bo, 100, 30)
-    hidden = worlds.secretly(owner: ann, outsiders: [bo, admin, anonymous()], () => {
-      created = try_create(ann, 100, 30)
-      expect send(ann, "/engagements/{created.text_at("id")}", [("rent", 250)]).status() == 200
-      created
-    })
-
-    worlds.also_get(["/engagements?limit=1"])
-
-    // The test can't make up these writes by itself.
-    for outsider in [bo, admin] {
-      _ = record(outsider, "/engagements/{hidden.text_at("id")}", [audited(1, 0)])
-      _ = outsider.delete("/engagements/{hidden.text_at("id")}/team/ann")
-      _ = outsider.post(
-        "/password",
-        `{"password": "only a guess", "new_password": "a new password"}`,
-      )
-    }
-  })
-}
-
-test "someone who has left a team can't tell what it has added since" {
-  set_time_limit(5m)
-  two_worlds.run(with_server, worlds => {
-    ann = new_auditor("ann")
-    path = new_engagement(ann, 100, 30)
-    bo = new_teammate(ann, path, "bo")
-    _ = send(bo, path, [("tea", 40)])
-    expect ann.delete("{path}/team/bo").status() == 204
-    _ = worlds.secretly(owner: ann, outsiders: [bo], () => send(ann, path, [("rent", 250)]))
-
-    // In the team's engagement this reference would conflict, and in his own it's free.
-    _ = send(bo, path, [("rent", 1)])
-    _ = send(bo, new_engagement(bo, 100, 30), [("rent", 1)])
-
-    // Only with the rent is this the running total, or this position selected.
-    _ = close(bo, path, 290)
-    _ = record(bo, path, [audited(2, 0)])
-  })
-}
-
-// Each seed takes seconds, so there are just two. For a longer search, make it the test's
-// parameter.
-test "no generated request breaks one of the database's rules, or gets a 500" {
-  set_time_limit(5m)
-  needs_admin: [Str; 3] = ["POST /auditors", "POST /auditors/:name/disable", "POST /join"]
-  request_search.run(
-    with_server,
-    request_search.Seed(each(1, 2)),
-    set_up_team,
-    except: needs_admin,
-    requests: 250,
-  )
 }

@@ -3,9 +3,10 @@ import json
 import keys { KeyChecks }
 import tasks
 import server/scenarios { Reply, TestClient }
-import /src/main { database_keys, references_in, with_server }
+import /src/main { database_keys, with_server }
 import ./accounts { log_in, new_auditor }
 import ./engagements { new_engagement, try_create }
+import ./lists { references_in }
 import ./replies { expect_nul_in, outcome }
 import ./teams { new_teammate }
 

@@ -5,10 +5,11 @@ import tasks
 import server/db
 import server/scenarios { Reply, TestClient, set_peer, wait }
 import server/test_db
-import /src/main { database_keys, references_in, with_server }
+import /src/main { database_keys, with_server }
 import ./accounts { disable, invite, join, log_in, new_auditor, password_of, try_log_in }
 import ./engagements { new_engagement }
 import ./entries { send, totals }
+import ./lists { references_in }
 import ./replies { expect_nul_in, outcome }
 
 with scenarios, Keys, KeyChecks = database_keys()
