@@ -6,12 +6,10 @@ import server/scenarios {
   Reply, TestClient, anonymous, as_user, day, move_clock, run_command, start, wait,
 }
 import server/test_db
-import /src/main {
-  before_totals_were_checked, database_keys, old_ledger, start_server, with_old_database,
-  with_server,
-}
+import /src/main { database_keys, start_server, with_old_database, with_server }
 import ./replies { outcome }
 import ./teams { Audit, new_audit }
+import ./upgrades { before_totals_were_checked, old_ledger }
 
 with scenarios, Keys, KeyChecks = database_keys()
 

@@ -2,8 +2,9 @@
 import csv
 import keys { KeyChecks }
 import server/scenarios { Reply, TestClient, as_user, set_peer, wait }
-import /src/main { database_keys, run_by_hand, with_server }
+import /src/main { database_keys, with_server }
 import ./accounts { disable, log_in, new_auditor, password_of, try_log_in }
+import ./database_rules { run_by_hand }
 import ./engagements { new_engagement }
 import ./entries { Sent, send, send_entries }
 import ./lists { references_in }

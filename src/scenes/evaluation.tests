@@ -2,9 +2,10 @@
 import keys { KeyChecks }
 import tasks
 import server/scenarios { Reply, TestClient, set_peer, wait }
-import /src/main { database_keys, run_by_hand, with_server }
+import /src/main { database_keys, with_server }
 import ./accounts { new_auditor }
 import ./closing { close, new_payables }
+import ./database_rules { run_by_hand }
 import ./download { rows_in }
 import ./engagements { new_engagement }
 import ./entries { send_amounts }
