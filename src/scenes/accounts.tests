@@ -119,6 +119,22 @@ test "signing out, a new password and being disabled each end a session" {
 
 fn is_signed_in(client: TestClient) -> Bool { client.get("/engagements").status() == 200 }
 
+test "a session ends after 30 days, whether or not it's used" {
+  with_server(() => {
+    (busy, idle) = (new_auditor("ann"), log_in("ann"))
+    for _ in 0..29 {
+      move_clock(day)
+      expect is_signed_in(busy)
+    }
+
+    move_clock(day - 1m)
+    expect is_signed_in(busy) and is_signed_in(idle)
+    move_clock(2m)
+    for ended in [busy, idle] { expect ended.get("/engagements").status() == 401 }
+    expect is_signed_in(log_in("ann"))
+  })
+}
+
 // Returns all of the sessions that Ivy may have, oldest first.
 fn twenty_sessions() -> List<TestClient> {
   first = new_auditor("ivy")

@@ -4,6 +4,7 @@ import keys { KeyChecks }
 import tasks
 import server/scenarios { Reply, TestClient, day, move_clock, set_peer }
 import /src/main { database_keys, with_server }
+import ./accounts { new_auditor }
 import ./engagements { new_engagement }
 import ./entries { send, send_amounts, totals }
 import ./replies { outcome }
@@ -70,6 +71,20 @@ test "a closed ledger takes no new entry, and answers repeats as before" {
     }
 
     expect totals(ann, path) == [101, 11_200_000, 21, 23]
+  })
+}
+
+test "a batch is refused for its first bad entry, unless it has a reference twice" {
+  with_server(() => {
+    ann = new_auditor("ann")
+    path = new_engagement(ann, 100, 30)
+    expect send(ann, path, [("a", 40)]).status() == 200 and close(ann, path, 40).status() == 204
+
+    expect outcome(send(ann, path, [("a", 41), ("b", 5)])) == "409 reference_taken at a"
+    expect outcome(send(ann, path, [("b", 5), ("a", 41)])) == "409 closed at b"
+    twice = send(ann, path, [("a", 41), ("b", 5), ("c", 1), ("c", 1), ("b", 5)])
+    expect outcome(twice) == "400 at c"
+    expect totals(ann, path) == [1, 40, 1, 1]
   })
 }
 

@@ -95,6 +95,16 @@ test "a download marks a description that a spreadsheet would take for a date" {
   })
 }
 
+test "a download marks a number that's too long for a spreadsheet" {
+  with_server(() => {
+    ann = new_auditor("ann")
+    path = new_engagement(ann, 1_000, 1)
+    _ = send(ann, path, [("big", 1_234_567_890_123_456)])
+    expect ann.get("{path}/selection.csv").body.lines()[1]
+      == `"1","big","","'1234567890123456","0","1234567890124","1","'1234567890123001","1000"`
+  })
+}
+
 // Ways to write a date, a time, a number or a formula, all of which a spreadsheet would convert.
 fn convertible_texts() -> List<Text> {
   var texts: List<Text> = ["12 pm", "9:30 AM", "10:30", "1/2", "3-4", "007", "1e5", "50%", "=1+1"]

@@ -28,7 +28,7 @@ pub fn evaluate(
 
 // Returns what's found, what's projected, the upper limit, what's understated and how many entries
 // have a trivial overstatement.
-fn figures(evaluation: Reply) -> List<Int> {
+pub fn figures(evaluation: Reply) -> List<Int> {
   names: List<Text> = ["found", "projected", "upper_limit", "understated"]
   names.map(name => evaluation.int_at("{name}_cents")) + [evaluation.int_at("trivial_count")]
 }
@@ -214,6 +214,27 @@ test "too many misstatements are only reported once every finding is in" {
     expect outcome(evaluate(ann, path)) == "409 too_many_misstatements"
     expect record(ann, path, [audited(1, 1, 3)]).status() == 204
     expect figures(evaluate(ann, path)) == [1_000, 2_000, 2_001, 0, 0]
+  })
+}
+
+// The 1,003 odd positions are selected. The last two are audited at the largest Int, and the rest
+// at 0.
+pub fn new_badly_misstated(lead: TestClient) -> Text {
+  audited_cents = List.filled(1_001, 0) + List.filled(2, Int.max_value())
+  new_audited(lead, 2, List.filled(2_005, 1), audited_cents)
+}
+
+test "too many misstatements are reported before understatements that are too large" {
+  set_time_limit(2m)
+  with_server(() => {
+    ann = new_auditor("ann")
+    path = new_badly_misstated(ann)
+    expect outcome(evaluate(ann, path)) == "409 too_many_misstatements"
+    expect outcome(evaluate(ann, path, trivial: 1)) == "409 total_too_large"
+
+    expect record(ann, path, [audited(2_005, 1, 2)]).status() == 204
+    expect figures(evaluate(ann, path, trivial: 1))
+      == [1_001, 1_001, 2_002, Int.max_value() - 1, 1_001]
   })
 }
 

@@ -4,7 +4,7 @@ import keys { KeyChecks }
 import tasks
 import server/scenarios { Reply, TestClient, day, move_clock, set_peer }
 import /src/main { database_keys, with_server }
-import ./accounts { log_in }
+import ./accounts { log_in, new_auditor }
 import ./closing { close, new_payables }
 import ./engagements { new_engagement }
 import ./entries { send, send_amounts }
@@ -118,6 +118,23 @@ test "a correction takes the next revision, and any saved one can be sent again"
     expect findings_in(first) == ["5.1 cy 90000", "10.1 cy 50000"]
     expect findings_in(ann.get("{path}/findings?after={first.text_at("next")}"))
       == ["10.2 ann 100000", "10.3 cy 50000"]
+  })
+}
+
+test "a batch is refused for its first bad finding, whose position comes before its revision" {
+  with_server(() => {
+    ann = new_auditor("ann")
+    path = new_engagement(ann, 100, 30)
+    send_amounts(ann, path, [40, 5, 100])
+
+    (too_soon, unselected) = (audited(1, 0, 2), audited(2, 0, 1))
+    expect outcome(record(ann, path, [too_soon, unselected]))
+      == "409 wrong_revision at findings[0].revision"
+    expect outcome(record(ann, path, [unselected, too_soon]))
+      == "409 not_selected at findings[0].position"
+    expect outcome(record(ann, path, [audited(2, 0, 2)]))
+      == "409 not_selected at findings[0].position"
+    expect findings_in(ann.get("{path}/findings")).is_empty()
   })
 }
 

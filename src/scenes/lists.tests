@@ -1,4 +1,4 @@
-// The lists of entries and of the selection.
+// The lists of entries and of the selection, and the size of any list's pages.
 import keys { KeyChecks }
 import server/scenarios { Reply }
 import /src/main { database_keys, with_server }
@@ -6,6 +6,7 @@ import ./accounts { new_auditor }
 import ./closing { new_payables }
 import ./engagements { new_engagement }
 import ./entries { send, send_amounts }
+import ./evaluation { new_badly_misstated }
 import ./findings { audited, finding_at, record }
 import ./replies { outcome }
 import ./teams { Audit, new_teammate }
@@ -57,5 +58,22 @@ test "the lists show each entry's latest finding, and the download shows none" {
     next = ann.get("{path}/selection?after={first.text_at("next")}")
     expect finding_at(next, "items.0.finding") == "10.2 ann 100000"
     expect ann.get("{path}/selection.csv").body == download
+  })
+}
+
+test "a page has up to 1,000 items, or 100 engagements" {
+  set_time_limit(2m)
+  with_server(() => {
+    ann = new_auditor("ann")
+    path = new_badly_misstated(ann)
+    for list in ["entries", "selection", "findings"] {
+      expect ann.get("{path}/{list}").int_at("items.size") == 1_000
+      for limit in [0, 1_001] {
+        expect outcome(ann.get("{path}/{list}?limit={limit}")) == "400 at limit"
+      }
+    }
+
+    expect ann.get("/engagements?limit=100").status() == 200
+    expect outcome(ann.get("/engagements?limit=101")) == "400 at limit"
   })
 }

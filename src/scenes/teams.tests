@@ -7,8 +7,11 @@ import server/scenarios { Reply, TestClient, set_peer, wait }
 import server/test_db
 import /src/main { database_keys, with_server }
 import ./accounts { disable, invite, join, log_in, new_auditor, password_of, try_log_in }
+import ./closing { close }
 import ./engagements { new_engagement }
 import ./entries { send, totals }
+import ./evaluation { evaluate, figures }
+import ./findings { audited, record }
 import ./lists { references_in }
 import ./replies { expect_nul_in, outcome }
 
@@ -245,6 +248,27 @@ test "while the lead is disabled, any teammate may name the new one, but not the
     expect name_lead(cy, path, "dee").status() == 204 and name_lead(cy, path, "cy").status() == 403
     expect outcome(name_lead(dee, path, "ann")) == "409 is_disabled"
     expect team_of(cy, path) == "ann member, cy member, dee lead"
+  })
+}
+
+test "what an auditor did stays under their name once they're disabled and removed" {
+  with_server(() => {
+    ann = new_auditor("ann")
+    path = new_engagement(ann, 100, 30)
+    bo = new_teammate(ann, path, "bo")
+    expect send(bo, path, [("a", 40)]).status() == 200
+    expect record(bo, path, [audited(1, 35)]).status() == 204
+    expect name_lead(ann, path, "bo").status() == 204 and close(bo, path, 40).status() == 204
+
+    expect disable(log_in("admin"), "bo").status() == 204
+    expect name_lead(ann, path, "ann").status() == 204
+    expect ann.delete("{path}/team/bo").status() == 204
+
+    shown = ann.get(path)
+    expect shown.text_at("set_by") == "ann" and shown.text_at("closed_by") == "bo"
+    expect ann.get("{path}/entries").text_at("items.0.added_by") == "bo"
+    expect ann.get("{path}/findings").text_at("items.0.recorded_by") == "bo"
+    expect figures(evaluate(ann, path)) == [5, 5, 5, 0, 0]
   })
 }
 
