@@ -12,7 +12,8 @@ PROJECT = pathlib.Path(__file__).resolve().parent.parent
 os.environ.setdefault("PROGRAM", str(PROJECT / "tmp/main"))
 os.environ.setdefault("PORT", "8080")
 sys.path.append(str(PROJECT / "test"))
-from firm import Firm, Ledger, batches
+from firm import Firm, Ledger, invoices
+from service import batches
 
 
 def seconds(work, *arguments):
@@ -29,13 +30,13 @@ def expect_within_twice(name, taken, usual):
 def send_in_turn(firm, path, numbers, give_up=float("inf")):
     began = time.monotonic()
     for batch in batches(numbers):
-        firm.send(path, batch)
+        firm.admin.send(path, invoices(batch))
         assert time.monotonic() - began <= give_up, f"only {batch.stop} entries in {give_up:.0f} s"
 
 
 def send_at_once(firm, path, numbers):
     with ThreadPoolExecutor(8) as pool:
-        list(pool.map(lambda batch: firm.send(path, batch), batches(numbers)))
+        list(pool.map(lambda batch: firm.admin.send(path, invoices(batch)), batches(numbers)))
 
 
 def test_sending():
@@ -48,7 +49,7 @@ def test_sending():
         expect_within_twice("150 batches", in_turn, usual)
         at_once = seconds(send_at_once, firm, path, range(150_000, 158_000))
         expect_within_twice("eight at once", at_once, in_turn / 150 * 8)
-        assert firm.get(path)["totals"]["total_cents"] == 158_000_000
+        assert firm.admin.get(path)["totals"]["total_cents"] == 158_000_000
 
 
 def history(interval):

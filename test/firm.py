@@ -5,9 +5,9 @@ import subprocess
 import time
 from collections import namedtuple
 
-import servers
+from service import FIRST_PORT, Server, log_in
 
-PORT, URL = servers.PORTS[0], os.environ["DATABASE_URL"]
+URL = os.environ["DATABASE_URL"]
 
 # Its entries are of 1,000 cents, which divides its interval, and its start is 1. `audited` says
 # that each selected one has a finding.
@@ -20,13 +20,13 @@ def psql(*statements):
 
 
 class Firm:
-    """Has a schema of its own, which is dropped as its `with` ends."""
+    """Has a server and a schema of its own, until its `with` ends. `admin` is signed in."""
 
     def __enter__(self):
         self.schema = f"firm_{secrets.token_hex(4)}"
         psql(f"create schema {self.schema}")
         self.start()
-        self.token = servers.call(PORT, "POST", "/login", servers.ADMIN)["token"]
+        self.admin = log_in("admin")
         return self
 
     def __exit__(self, *_):
@@ -35,13 +35,10 @@ class Firm:
 
     def start(self):
         options = f"schema={self.schema}&application_name={self.schema}"
-        servers.start(PORT, DATABASE_URL=f"{URL}{'&' if '?' in URL else '?'}{options}")
+        self.server = Server(FIRST_PORT, DATABASE_URL=f"{URL}{'&' if '?' in URL else '?'}{options}")
 
     def stop(self):
-        while servers.servers:
-            server = servers.servers.pop()
-            server.kill()
-            server.wait()
+        self.server.kill()
         while psql(f"select 1 from pg_stat_activity where application_name = '{self.schema}'"):
             time.sleep(0.05)
 
@@ -64,50 +61,36 @@ class Firm:
         self.analyze()
         self.start()
 
-    def request(self, method, path, body=None):
-        status, reply = servers.request(PORT, method, path, body, self.token)
-        assert status in (200, 204), (method, path, status, reply)
-        return reply
-
     def new_engagement(self, interval=10_000):
-        return servers.new_engagement(self.token, interval, start=1)
-
-    def send(self, path, numbers):
-        entries = [{"reference": f"INV-{n}", "amount_cents": 1_000} for n in numbers]
-        self.request("POST", f"{path}/entries", {"entries": entries})
-
-    def get(self, path):
-        return servers.call(PORT, "GET", path, caller=self.token)
+        return self.admin.new_engagement(interval, start=1)
 
     def count_items(self, path, limit=1_000):
-        page = self.get(f"{path}?limit={limit}")
-        count = len(page["items"])
-        while page.get("next"):
-            page = self.get(f"{path}?limit={limit}&after={page['next']}")
-            count += len(page["items"])
-        return count
+        return sum(1 for _ in self.admin.items(path, limit))
 
     def count_downloaded(self, path):
-        return self.request("GET", f"{path}/selection.csv").count(b"\n") - 1
+        return self.admin.download(path).count(b"\n") - 1
 
 
-def batches(numbers, size=1_000):
-    return [numbers[at:at + size] for at in range(0, len(numbers), size)]
+def invoices(numbers):
+    return [{"reference": f"INV-{n}", "amount_cents": 1_000} for n in numbers]
 
 
 def saving(ledger, id):
+    """Returns the SQL that saves a ledger under this id, as the admin, who is the only auditor."""
     size, interval, prefix, audited = ledger
     points = -(-size * 1_000 // interval)
     return f"""
-        insert into engagement
-        select '{id}', 'Earlier', {interval}, 1, false, id, now(), {size}, {size * 1_000}, {points}, {points}
+        insert into engagement (id, name, interval_cents, start_cents, start_was_drawn, set_by,
+          entry_count, total_cents, selected_count, point_count)
+        select '{id}', 'Earlier', {interval}, 1, false, id, {size}, {size * 1_000}, {points}, {points}
         from st_member;
-        insert into entry
-        select '{id}', '{prefix}' || n, '', n + 1, n * 1000, 1000, point is not null,
-          (point is not null)::int, point, point, st_member.id
+        insert into entry (engagement_id, reference, description, position, cents_before, amount_cents,
+          selected, points, first_point, last_point, added_by)
+        select '{id}', '{prefix}' || n, '', n + 1, n * 1000, 1000,
+          point is not null, (point is not null)::int, point, point, st_member.id
         from st_member, generate_series(0, {size - 1}) n,
           lateral (select case when n * 1000 % {interval} = 0 then n * 1000 + 1 end as point) held;
-        insert into finding
+        insert into finding (engagement_id, position, revision, audited_cents, note, recorded_by)
         select engagement_id, position, 1, 1000, '', added_by
         from entry where engagement_id = '{id}' and selected and {audited}
         """

@@ -5,7 +5,7 @@
 import json
 import random
 
-from firm import Firm, Ledger, batches
+from firm import Firm, Ledger, invoices
 
 # There are enough batches and pages that reading on to the end for each of them would show.
 SIZE, BATCH = 4_000, 200
@@ -30,20 +30,17 @@ def histories():
 def audit(firm, size, interval):
     """Uses each route that reads entries or findings, and returns how many entries are selected."""
     path = firm.new_engagement(interval)
-    for batch in batches(range(size), BATCH):
-        firm.send(path, batch)
-    firm.request("POST", f"{path}/close", {"control_total_cents": size * 1_000})
+    firm.admin.send(path, invoices(range(size)), BATCH)
+    assert firm.admin.close(path, size * 1_000) == 204
 
     selected = range(1, size + 1, interval // 1_000)
-    for batch in batches(selected, BATCH):
-        findings = [{"position": position, "audited_cents": 1_000} for position in batch]
-        firm.request("POST", f"{path}/findings", {"findings": findings})
+    firm.admin.record(path, [{"position": position, "audited_cents": 1_000} for position in selected], BATCH)
 
     assert firm.count_items(f"{path}/entries", BATCH) == size
     for name in ["selection", "findings"]:
         assert firm.count_items(f"{path}/{name}", BATCH) == len(selected)
     assert firm.count_downloaded(path) == len(selected)
-    assert firm.get(f"{path}/evaluation?confidence=95&tolerable_cents=0")["found_cents"] == 0
+    assert firm.admin.get(f"{path}/evaluation?confidence=95&tolerable_cents=0")["found_cents"] == 0
     return len(selected)
 
 
