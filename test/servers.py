@@ -235,6 +235,17 @@ def test_largest_batch(admin):
     assert [entry["finding"] for entry in admin.items(f"{path}/selection")] == listed
 
 
+def test_largest_bodies(admin):
+    path = admin.new_engagement(INTERVAL, START)
+    for route, body, limit, status in [
+        ("entries", b'{"entries": []}', 8_000_000, 200),
+        ("findings", b'{"findings": []}', 8_000_000, 204),
+        ("close", b'{"control_total_cents": 0}', 65_536, 204),
+    ]:
+        admin.expect(413, "POST", f"{path}/{route}", body.ljust(limit + 1))
+        admin.expect(status, "POST", f"{path}/{route}", body.ljust(limit))
+
+
 def run(test, *arguments):
     began = time.monotonic()
     test(*arguments)
@@ -245,7 +256,7 @@ def main():
     with Server(PORTS[0]), Server(PORTS[1]), Server(PORTS[2]) as third_server:
         admin = log_in("admin")
         for test in [
-            test_largest_batch, test_most_misstatements, test_trivial_misstatements,
+            test_largest_batch, test_largest_bodies, test_most_misstatements, test_trivial_misstatements,
             test_wholly_false_ledger, test_evaluating_during_corrections, test_racing_to_close_and_correct,
             test_racing_for_the_lead,
         ]:
