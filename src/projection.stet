@@ -1,5 +1,5 @@
-// The arithmetic that projects a sample's overstatements onto its ledger. Nothing here knows of a
-// request or a database.
+// The arithmetic that projects a sample's overstatements onto its ledger. README.md defines its
+// terms, under "The evaluation". Nothing here knows of a request or a database.
 
 part whole_sample
 
@@ -21,18 +21,23 @@ pub type Refusal = too_many_misstatements | total_too_large
 // The findings so far. Once it has every selected entry, what's unexamined is the unselected ones.
 pub type Tally {
   interval_cents: PositiveCents,
-  trivial_cents: Cents,  // An overstatement of at most this is found, but has no projection.
+  trivial_cents: Cents,  // The threshold. An overstatement of at most this is trivial.
   unexamined_cents: Cents,
-  found_cents: Cents = 0,
-  large_cents: Cents = 0,  // The overstatements of entries of at least the interval.
+  found_cents: Cents = 0,  // All of the overstatements, including trivial ones.
+
+  // The overstatements that aren't trivial. A large entry's counts as it is, and any other entry's
+  // counts as its projection.
+  large_cents: Cents = 0,
   projections: List<Cents> = [],
-  in_full_cents: i128 = 0,  // What would be projected with no threshold, before the cap.
+
+  // What those two would add up to with no threshold, so trivial overstatements count here.
+  no_threshold_cents: i128 = 0,
   understated_cents: i128 = 0,
   trivial_count: Int = 0,
 }
   claim @large_cents <= @found_cents
-  claim @found_cents <= @in_full_cents
-  claim if @trivial_count == 0 { @in_full_cents == @large_cents + @projections.sum() }
+  claim @found_cents <= @no_threshold_cents
+  claim if @trivial_count == 0 { @no_threshold_cents == @large_cents + @projections.sum() }
   claim @trivial_count >= 0 and if @trivial_cents == 0 { @trivial_count == 0 }
   claim every projection in @projections { projection <= @interval_cents }
 
@@ -40,7 +45,7 @@ pub fn Tally.new(interval_cents: PositiveCents, total_cents: Cents, trivial_cent
   claim result.interval_cents == interval_cents and result.unexamined_cents == total_cents
   claim result.found_cents == 0 and result.understated_cents == 0 and result.projections.is_empty()
   claim result.trivial_cents == trivial_cents and result.trivial_count == 0
-  claim result.in_full_cents == 0
+  claim result.no_threshold_cents == 0
 
   Tally { interval_cents, trivial_cents, unexamined_cents: total_cents }
 }
@@ -56,8 +61,8 @@ pub fn Tally.add(edit self, amount: Cents, audited: Cents) {
   claim @understated_cents == old @understated_cents + max(audited - amount, 0)
   claim @trivial_count == old @trivial_count + if is_trivial { 1 } else { 0 }
   claim @large_cents == old @large_cents + if is_large and not is_trivial { over } else { 0 }
-  claim @in_full_cents
-    == old @in_full_cents
+  claim @no_threshold_cents
+    == old @no_threshold_cents
       + if is_large or over == 0 { over } else { (over * @interval_cents).ceil_div(amount) }
   claim if is_large or is_trivial or over == 0 {
     @projections == old @projections
@@ -72,20 +77,17 @@ pub fn Tally.add(edit self, amount: Cents, audited: Cents) {
   }
 
   overstatement = amount - audited
-  projection = if amount >= @interval_cents {
-    overstatement
-  } else {
-    Int(divide_up(i128(overstatement) * @interval_cents, amount))
-  }
-
   @found_cents += overstatement
-  @in_full_cents += projection
-  if overstatement <= @trivial_cents {
-    @trivial_count += 1
-  } else if amount >= @interval_cents {
-    @large_cents += overstatement
+  counts = overstatement > @trivial_cents
+  if not counts { @trivial_count += 1 }
+
+  if amount >= @interval_cents {  // The entry is large, so it has no projection.
+    @no_threshold_cents += overstatement
+    if counts { @large_cents += overstatement }
   } else {
-    @projections.push(projection)
+    projection = Int(divide_up(i128(overstatement) * @interval_cents, amount))
+    @no_threshold_cents += projection
+    if counts { @projections.push(projection) }
   }
 }
 
@@ -101,7 +103,7 @@ pub fn Tally.evaluate(self, factors: Factors, tolerable_cents: Cents) -> Evaluat
 
   // Only a trivial overstatement can make a figure need raising.
   spec least = if @trivial_count > 0 { @found_cents } else { 0 }
-  spec least_limit = if @trivial_count > 0 { min(@in_full_cents, most) } else { 0 }
+  spec least_limit = if @trivial_count > 0 { min(@no_threshold_cents, most) } else { 0 }
   claim fails == (@projections.size > 1_000 or @understated_cents > Int.max_value())
   claim if succeeds {
     result.found_cents == @found_cents
@@ -145,7 +147,8 @@ pub fn Tally.evaluate(self, factors: Factors, tolerable_cents: Cents) -> Evaluat
   // Passing over trivial overstatements never takes the projected figure below what was found, or
   // the limit below what they'd project to (rule 11 of NOTES.md).
   projected_cents = max(Int(min(projected, cap)), @found_cents)
-  upper_limit_cents = Int(min(max(@large_cents + divide_up(hundredths, 100), @in_full_cents), cap))
+  upper_limit_cents =
+    Int(min(max(@large_cents + divide_up(hundredths, 100), @no_threshold_cents), cap))
   Evaluation {
     found_cents: @found_cents,
     projected_cents,

@@ -19,7 +19,7 @@ pub fn limit_never_falls(
   for entry in sample {
     invariant before.unexamined_cents == after.unexamined_cents
     invariant before.found_cents <= after.found_cents and before.large_cents <= after.large_cents
-    invariant before.in_full_cents <= after.in_full_cents
+    invariant before.no_threshold_cents <= after.no_threshold_cents
     invariant every cents: Int {
       reaching(before.projections, cents) <= reaching(after.projections, cents)
     }
@@ -54,7 +54,7 @@ pub fn raising_the_threshold(
   for entry in sample {
     invariant after.unexamined_cents == before.unexamined_cents
     invariant after.found_cents == before.found_cents and after.large_cents <= before.large_cents
-    invariant after.in_full_cents == before.in_full_cents
+    invariant after.no_threshold_cents == before.no_threshold_cents
     invariant every cents: Int {
       reaching(after.projections, cents) <= reaching(before.projections, cents)
     }
@@ -96,11 +96,12 @@ pub fn limit_covers_the_sample(
 
   var tally = Tally(interval, total, trivial)
   for at, entry in sample {
-    invariant tally.in_full_cents == sample[..at].sum(done => in_full(interval, done))
+    invariant tally.no_threshold_cents == sample[..at].sum(done => in_full(interval, done))
     invariant tally.found_cents + tally.unexamined_cents
       == total - sample[..at].sum(done => min(done.amount, done.audited))
     invariant if sample.all(one => one.amount > 0 and one.audited == 0) {
-      tally.in_full_cents >= at * interval and tally.found_cents + tally.unexamined_cents == total
+      tally.no_threshold_cents >= at * interval
+        and tally.found_cents + tally.unexamined_cents == total
     }
 
     tally.add(entry.amount, entry.audited)
