@@ -99,23 +99,30 @@ spec fn bound(f: [Int], interval: Int, p: [Int]) -> Int {
 }
 
 pub fn Tally.evaluate(self, factors: Factors, tolerable_cents: Cents) -> Evaluation {
-  spec most = @found_cents + @unexamined_cents
+  spec cap = @found_cents + @unexamined_cents
+  spec capped_projected = min(@large_cents + @projections.sum(), cap)
+  spec capped_limit = min(
+    @large_cents
+      + bound(factors.hundredths, @interval_cents, largest_first(@projections)).ceil_div(100),
+    cap,
+  )
 
-  // Only a trivial overstatement can make a figure need raising.
-  spec least = if @trivial_count > 0 { @found_cents } else { 0 }
-  spec least_limit = if @trivial_count > 0 { min(@no_threshold_cents, most) } else { 0 }
+  spec projected_floor = @found_cents
+  spec limit_floor = min(@no_threshold_cents, cap)
   claim fails == (@projections.size > 1_000 or @understated_cents > Int.max_value())
   claim if succeeds {
     result.found_cents == @found_cents
-      and result.projected_cents == max(min(@large_cents + @projections.sum(), most), least)
+      and result.projected_cents == max(capped_projected, projected_floor)
       and result.understated_cents == @understated_cents
       and result.trivial_count == @trivial_count
       and result.is_acceptable == (result.upper_limit_cents <= tolerable_cents)
   }
 
-  claim if succeeds {
-    hundredths = bound(factors.hundredths, @interval_cents, largest_first(@projections))
-    result.upper_limit_cents == max(min(@large_cents + hundredths.ceil_div(100), most), least_limit)
+  claim if succeeds { result.upper_limit_cents == max(capped_limit, limit_floor) }
+
+  // The floors always apply, but they only make a difference if an overstatement is trivial.
+  claim if succeeds and @trivial_count == 0 {
+    result.projected_cents == capped_projected and result.upper_limit_cents == capped_limit
   }
 
   // The limit never promises less than the sample has already shown.
@@ -140,15 +147,11 @@ pub fn Tally.evaluate(self, factors: Factors, tolerable_cents: Cents) -> Evaluat
     hundredths += i128(f[k + 1] - f[k]) * projection
   }
 
-  // Only unexamined entries can hide more. The cap is at most the ledger's total, so it fits an
-  // Int.
-  cap = i128(@found_cents) + @unexamined_cents
+  limit = @large_cents + divide_up(hundredths, 100)
 
-  // Passing over trivial overstatements never takes the projected figure below what was found, or
-  // the limit below what they'd project to (rule 11 of NOTES.md).
-  projected_cents = max(Int(min(projected, cap)), @found_cents)
-  upper_limit_cents =
-    Int(min(max(@large_cents + divide_up(hundredths, 100), @no_threshold_cents), cap))
+  // Each figure is capped, and then raised to its floor (rule 11 of NOTES.md).
+  projected_cents = max(@capped(projected), @found_cents)
+  upper_limit_cents = max(@capped(limit), @capped(@no_threshold_cents))
   Evaluation {
     found_cents: @found_cents,
     projected_cents,
@@ -157,6 +160,13 @@ pub fn Tally.evaluate(self, factors: Factors, tolerable_cents: Cents) -> Evaluat
     trivial_count: @trivial_count,
     is_acceptable: upper_limit_cents <= tolerable_cents,
   }
+}
+
+// Only unexamined entries can hide more than was found. The cap is at most the ledger's total, so
+// it fits an Int.
+fn Tally.capped(self, cents: i128) -> Int {
+  cap = i128(@found_cents) + @unexamined_cents
+  Int(min(cents, cap))
 }
 
 fn largest_first(projections: [Cents]) -> List<Cents> {
