@@ -8,9 +8,6 @@ import server/members_sql
 import server/owned
 import server/session_sql
 
-// Text that Postgres can store. Read a client's text as this, so that a refusal names its field.
-pub type StorableText = Text where not it.has(0), "can't contain a NUL character"
-
 // Call this before a transaction reads or writes an engagement's rows.
 //
 // Postgres's statistics may not know a new ledger for months. It then takes the ledger for a row or

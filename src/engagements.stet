@@ -10,7 +10,7 @@ import server/row
 import server/row_ids { Id }
 import server/verbs { Verbs }
 import ./access { Engagements, Teammate }
-import ./database { StorableText }
+import ./inputs { StorableText }
 import ./sampling { Plan, PositiveCents, Totals }
 
 pub fn add_routes(edit router: http.Router<Text>) {

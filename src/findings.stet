@@ -6,10 +6,9 @@ import sql { Row }
 import server/db { Page, Tx }
 import server/http
 import server/members_sql
-import server/owned
 import server/verbs { Verbs }
 import ./access { Teammate }
-import ./ledger { Description }
+import ./inputs { FreeText, Paging }
 import ./sampling { Cents }
 
 pub fn add_routes(edit router: http.Router<Text>) {
@@ -40,7 +39,7 @@ fn with_names(caller: Teammate) -> sql.Rows<Finding> {
     """
 }
 
-fn list(caller: Teammate, edit tx: Tx, paging: owned.Wanted<1_000>) -> Page<Finding> {
+fn list(caller: Teammate, edit tx: Tx, paging: Paging) -> Page<Finding> {
   tx.page<Finding>(with_names(caller), "position, revision", paging.page())
 }
 
@@ -62,7 +61,7 @@ data NewFinding is Json, Row {
   position: Int,
   revision: Int = 1,
   audited_cents: Cents,
-  note: Description = "",
+  note: FreeText = "",
 }
 
 type Batch = List<NewFinding> where it.size <= 1_000

@@ -9,18 +9,13 @@ import server/db_group
 import server/row
 import server/row_ids
 import ./access { Teammate }
-import ./database { StorableText }
+import ./inputs { FreeText, StorableText }
 import ./sampling { Cents, Placement, Sample }
 
 pub type Reference = StorableText where 1 <= it.size <= 200
-pub type Description = StorableText where it.size <= 1_000
 
 // An entry as the team sends it.
-pub data NewEntry is Json {
-  reference: Reference,
-  amount_cents: Cents,
-  description: Description = "",
-}
+pub data NewEntry is Json { reference: Reference, amount_cents: Cents, description: FreeText = "" }
 
 // is_repeat says that the entry already had this place, and wasn't counted again.
 pub data Receipt is Json { reference: Text, place: Placement, is_repeat: Bool }

@@ -8,12 +8,12 @@ import tasks
 import server/db { Page, Tx }
 import server/http
 import server/members_sql
-import server/owned
 import server/row
 import server/sheets
 import server/verbs { Verbs }
 import ./access { Entries, Teammate }
 import ./findings { Finding }
+import ./inputs { Paging }
 import ./sampling { Placement, Sample }
 
 pub fn add_routes(edit router: http.Router<Text>) {
@@ -41,8 +41,6 @@ fn with_names(entries: sql.Rows<Entries>) -> sql.Rows<Entry> {
 }
 
 fn selection(caller: Teammate) -> sql.Rows<Entries> { access.entries(caller).where("selected") }
-
-type Paging = owned.Wanted<1_000>
 
 data Listed { entry: Flat<Entry>, finding: Finding? }
 Listed is Json { writes_null = true }

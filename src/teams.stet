@@ -10,7 +10,7 @@ import server/row
 import server/verbs { Verbs }
 import ./access { Role, Standing, Teammate }
 import ./auditors
-import ./database { StorableText }
+import ./inputs { StorableText }
 
 pub fn add_routes(edit router: http.Router<Text>) {
   router.query("GET /engagements/:engagement/team", list)
