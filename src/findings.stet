@@ -8,12 +8,12 @@ import server/http
 import server/members_sql
 import server/verbs { Verbs }
 import ./access { Teammate }
+import ./batches { Batch }
 import ./inputs { FreeText, Paging }
 import ./sampling { Cents }
 
 pub fn add_routes(edit router: http.Router<Text>) {
-  // The largest batch fits, even if every character in it is escaped.
-  router.with(http.Options { max_body: 8_000_000 }, group => {
+  router.with(batches.route_options, group => {
     // Revisions make a retry safe, for good, so this needs no idempotency key.
     group.change("POST /engagements/:engagement/findings", record, key: :ignored)
   })
@@ -64,17 +64,15 @@ data NewFinding is Json, Row {
   note: FreeText = "",
 }
 
-type Batch = List<NewFinding> where it.size <= 1_000
-
-data Fieldwork is Json { findings: Batch }
+data Fieldwork is Json { findings: Batch<NewFinding> }
 data NewRow is Row { finding: NewFinding, recorded_by: Text }
 
 // Admitting the caller locked the engagement, so a rival's correction is either seen here or waits.
 fn record(caller: Teammate, edit tx: Tx, fieldwork: Fieldwork) {
   sent = fieldwork.findings
-  refuse_repeated_positions(sent)
-
   positions = sent.map(new => new.position)
+  batches.refuse_duplicates(positions, index => field_at(index, "position"))
+
   selected = Set.of(tx.all<Int>("""
     select found.position from unnest({positions}::bigint[]) wanted (position), lateral (
       select position from {access.entries(caller)} entry
@@ -87,30 +85,19 @@ fn record(caller: Teammate, edit tx: Tx, fieldwork: Fieldwork) {
   for index, new in sent {
     if not selected.has(new.position) {
       refusal = error.conflict("isn't a selected entry's", code: "not_selected")
-      fail at_field(refusal, index, "position")
+      fail error.with_field(refusal, field_at(index, "position"))
     }
 
     if saved.get(new.position) == new { continue }
     if new.revision != (current.get(new.position)?.revision else 0) + 1 {
       refusal = error.conflict("is neither the next one nor a repeat", code: "wrong_revision")
-      fail at_field(refusal, index, "revision")
+      fail error.with_field(refusal, field_at(index, "revision"))
     }
 
     rows.push(NewRow { finding: new, recorded_by: caller.id })
   }
 
   _ = tx.insert_all(access.findings_to_write(caller), rows)
-}
-
-fn refuse_repeated_positions(sent: [NewFinding]) {
-  var positions = Set<Int>()
-  for index, new in sent {
-    if positions.has(new.position) {
-      fail at_field(error.bad_request("is in this request twice"), index, "position")
-    }
-
-    positions.add(new.position)
-  }
 }
 
 // Returns what's already saved under each revision that was sent, by position.
@@ -125,6 +112,4 @@ fn saved_revisions(edit tx: Tx, caller: Teammate, sent: [NewFinding]) -> Map<Int
   Map.of(found, finding => (finding.position, finding))
 }
 
-fn at_field(take refusal: error.Error, index: Int, name: Str) -> error.Error {
-  error.with_field(refusal, "findings[{index}].{name}")
-}
+fn field_at(index: Int, name: Str) -> Text { "findings[{index}].{name}" }
