@@ -3,12 +3,12 @@ import error
 import sql { Row }
 import server/db
 import server/http
-import server/row
 import server/verbs { Verbs }
 import ./access { Teammate }
 import ./factors { Confidence, Factors }
 import ./projection { Evaluation, Refusal, Tally }
-import ./sampling { Cents, Sample }
+import ./sampling { Cents }
+import ./stored_sample
 
 pub fn add_routes(edit router: http.Router<Text>) {
   // A million selected entries take a few seconds, and nothing limits how many there are.
@@ -39,7 +39,7 @@ data Selected is Row { amount_cents: Cents, audited_cents: Cents? }
 // A closed ledger never changes, and one statement reads all of its findings, so they're from one
 // moment. They arrive in batches, since there may be more than fit in memory.
 fn tally_findings(caller: Teammate, trivial_cents: Cents) -> Tally {
-  sample = row.required(db.one<Sample>("select * from {access.engagement(caller)}"))
+  sample = stored_sample.load(caller)
   if not sample.is_closed() {
     fail error.conflict("The ledger isn't closed.", code: "not_closed")
   }
@@ -63,11 +63,7 @@ fn tally_findings(caller: Teammate, trivial_cents: Cents) -> Tally {
     },
   )
 
-  // Nobody could tell from the figures that entries were missing.
-  if count != sample.totals.selected_count {
-    fail error.new(500, "the selected entries don't match the engagement's totals")
-  }
-
+  stored_sample.check_selected_count(sample, count)
   tally
 }
 

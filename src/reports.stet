@@ -8,13 +8,13 @@ import tasks
 import server/db { Page, Tx }
 import server/http
 import server/members_sql
-import server/row
 import server/sheets
 import server/verbs { Verbs }
 import ./access { Entries, Teammate }
 import ./findings { Finding }
 import ./inputs { Paging }
-import ./sampling { Placement, Sample }
+import ./sampling { Placement }
+import ./stored_sample
 
 pub fn add_routes(edit router: http.Router<Text>) {
   router.query("GET /engagements/:engagement/entries", list_entries)
@@ -100,9 +100,7 @@ fn Selected.to_sheet_row(self, interval_cents: Int) -> SheetRow {
 fn download_selection(caller: Teammate, edit out: http.Stream) {
   var reader = caller
   sample = tasks.limit_waits(30s, () => {
-    row.required(access.read_in_any_role(edit reader, admitted => {
-      db.one<Sample>("select * from {access.engagement(admitted)}")
-    }))
+    access.read_in_any_role(edit reader, admitted => stored_sample.load(admitted))
   })
 
   count = sample.totals.entry_count
@@ -132,10 +130,7 @@ fn download_selection(caller: Teammate, edit out: http.Stream) {
       to.add(sheet.take_text())
     }
 
-    // Nobody could tell from the sheet that rows were missing, so cut the response off.
-    if rows != sample.totals.selected_count {
-      fail error.new(500, "the selected entries don't match the engagement's totals")
-    }
+    stored_sample.check_selected_count(sample, rows)  // Failing here cuts the response off.
   })
 }
 
