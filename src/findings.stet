@@ -43,19 +43,6 @@ fn list(caller: Teammate, edit tx: Tx, paging: Paging) -> Page<Finding> {
   tx.page<Finding>(with_names(caller), "position, revision", paging.page())
 }
 
-// Returns the latest finding for each of these positions that has one.
-//
-// A lateral subquery with a limit is looked up once for each position. Given `= any` or a join,
-// Postgres may read all of the engagement's rows instead.
-pub fn latest(edit tx: Tx, caller: Teammate, positions: [Int]) -> Map<Int, Finding> {
-  found = tx.all<Finding>("""
-    select latest.* from unnest({positions}::bigint[]) wanted (position), lateral (
-      select * from {with_names(caller)} finding
-      where finding.position = wanted.position order by revision desc limit 1) latest
-    """)
-  Map.of(found, finding => (finding.position, finding))
-}
-
 // A finding as the team sends it.
 data NewFinding is Json, Row {
   position: Int,
@@ -73,11 +60,7 @@ fn record(caller: Teammate, edit tx: Tx, fieldwork: Fieldwork) {
   positions = sent.map(new => new.position)
   batches.refuse_duplicates(positions, index => field_at(index, "position"))
 
-  selected = Set.of(tx.all<Int>("""
-    select found.position from unnest({positions}::bigint[]) wanted (position), lateral (
-      select position from {access.entries(caller)} entry
-      where selected and entry.position = wanted.position limit 1) found
-    """))
+  selected = selected_among(edit tx, caller, positions)
   current = latest(edit tx, caller, positions)
   saved = saved_revisions(edit tx, caller, sent)
 
@@ -100,16 +83,50 @@ fn record(caller: Teammate, edit tx: Tx, fieldwork: Fieldwork) {
   _ = tx.insert_all(access.findings_to_write(caller), rows)
 }
 
-// Returns what's already saved under each revision that was sent, by position.
-fn saved_revisions(edit tx: Tx, caller: Teammate, sent: [NewFinding]) -> Map<Int, NewFinding> {
-  (positions, revisions) = (sent.map(new => new.position), sent.map(new => new.revision))
-  found = tx.all<NewFinding>("""
-    select saved.*
-    from unnest({positions}::bigint[], {revisions}::bigint[]) wanted (position, revision), lateral (
-      select position, revision, audited_cents, note from {access.findings(caller)} finding
-      where finding.position = wanted.position and finding.revision = wanted.revision limit 1) saved
+fn field_at(index: Int, name: Str) -> Text { "findings[{index}].{name}" }
+
+// ## Looking rows up by position
+
+// Returns one of `rows` for each of these positions that has any. Where a position has several,
+// `choice` picks one, by a further condition or an order. There `wanted.number` is the position's
+// place in the list, from 1.
+//
+// A lateral subquery with a limit is looked up once for each position. Given `= any` or a join,
+// Postgres may read all of the engagement's rows instead.
+fn look_up_each<T: Row + sql.Named + Owned>(
+  edit tx: Tx,
+  positions: [Int],
+  rows: sql.Rows<T>,
+  choice: sql.Fragment<T>,
+) -> List<T> {
+  tx.all<T>("""
+    select found.* from unnest({positions}::bigint[]) with ordinality wanted (position, number),
+      lateral (
+        select * from {rows} candidate where candidate.position = wanted.position {choice} limit 1
+      ) found
     """)
+}
+
+// Returns the latest finding for each of these positions that has one.
+pub fn latest(edit tx: Tx, caller: Teammate, positions: [Int]) -> Map<Int, Finding> {
+  found = look_up_each(edit tx, positions, with_names(caller), "order by revision desc")
   Map.of(found, finding => (finding.position, finding))
 }
 
-fn field_at(index: Int, name: Str) -> Text { "findings[{index}].{name}" }
+// Returns what's already saved under each revision that was sent, by position.
+fn saved_revisions(edit tx: Tx, caller: Teammate, sent: [NewFinding]) -> Map<Int, NewFinding> {
+  (positions, revisions) = (sent.map(new => new.position), sent.map(new => new.revision))
+  saved: sql.Rows<NewFinding> =
+    "select position, revision, audited_cents, note from {access.findings(caller)} finding"
+  as_sent: sql.Fragment<NewFinding> = "and revision = ({revisions}::bigint[])[wanted.number]"
+  Map.of(look_up_each(edit tx, positions, saved, as_sent), finding => (finding.position, finding))
+}
+
+data Selected is Row { position: Int }
+
+// Returns those of these positions that have a selected entry.
+fn selected_among(edit tx: Tx, caller: Teammate, positions: [Int]) -> Set<Int> {
+  selection: sql.Rows<Selected> =
+    "select position from {access.entries(caller)} entry where selected"
+  Set.of(look_up_each(edit tx, positions, selection, "").map(entry => entry.position))
+}
