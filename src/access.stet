@@ -10,7 +10,7 @@ import server/owned
 import server/row_ids
 import server/tables { Admits, OfTenant }
 import server/verbs
-import ./database
+import ./planner
 
 pub type Role = lead | member
 pub Role is Json
@@ -72,7 +72,7 @@ pub Teammate is verbs.Caller<Text> {
   // In a change, this also locks the engagement, so nobody's write is saved after their removal.
   fn admit(take by: SignedIn<Text>, given: InEngagement, edit tx: Tx) -> Teammate {
     (engagement, seat) = Seats.admit_in(edit tx, by.owner(), given.engagement)
-    database.plan_for_any_ledger(edit tx)
+    planner.plan_for_any_ledger(edit tx)
     Teammate { engagement, role: seat.role, owner: by.owner(), id: by.id }
   }
 }
@@ -80,7 +80,7 @@ pub Teammate is verbs.Caller<Text> {
 // Starts a team whose lead is the caller. Add its engagement in the same transaction.
 pub fn new_team(edit tx: Tx, caller: SignedIn<Text>) -> Teammate {
   engagement = owned.create_tenant(edit tx, caller.owner(), Role.lead.name)
-  database.plan_for_any_ledger(edit tx)
+  planner.plan_for_any_ledger(edit tx)
   Teammate { engagement, role: :lead, owner: caller.owner(), id: caller.id }
 }
 

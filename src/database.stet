@@ -1,5 +1,5 @@
-// The tables, and how Postgres should read them.
-import server/db { Tx }
+// The tables, and the rules that the database enforces on them.
+import server/db
 import server/db_group
 import server/db_rules
 import server/idempotency_sql
@@ -7,22 +7,6 @@ import server/jobs_sql
 import server/members_sql
 import server/owned
 import server/session_sql
-
-// Call this before a transaction reads or writes an engagement's rows.
-//
-// Postgres's statistics may not know a new ledger for months. It then takes the ledger for a row or
-// two, and thinks nothing of reading all of it to find one entry or one page. So have it plan for a
-// typical ledger, whichever is named, and follow an index where it could scan or sort. A statement
-// that has to do either then looks costly enough to compile, so that's off too.
-//
-// These end with the transaction, since a pooler doesn't keep a session's settings.
-pub fn plan_for_any_ledger(edit tx: Tx) {
-  _ = tx.raw_rows("""
-    select set_config('plan_cache_mode', 'force_generic_plan', true),
-      set_config('enable_seqscan', 'off', true), set_config('enable_bitmapscan', 'off', true),
-      set_config('enable_sort', 'off', true), set_config('jit', 'off', true)
-    """)
-}
 
 pub type Migrations {}
 
@@ -270,7 +254,10 @@ pub Migrations is db.Schema {
         """,
     ),
 
-    // A typical ledger has 1,000 entries. If all so far had one, any index would look as good.
+    // planner.plan_for_any_ledger has Postgres plan for a typical ledger, and this says that one
+    // has 1,000 entries: a negative n_distinct is a share of the rows, so -0.001 is one engagement
+    // for each 1,000. Otherwise, if every ledger so far had one entry, any index would look as
+    // good.
     db.step(
       "expect_long_ledgers",
       "alter table entry alter column engagement_id set (n_distinct = -0.001)",

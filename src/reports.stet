@@ -136,7 +136,7 @@ fn download_selection(caller: Teammate, edit out: http.Stream) {
 
 // Returns the next few selected entries after the position `after`, up to the position `last`.
 //
-// A transaction would queue behind senders, so this can't use database.plan_for_any_ledger. Told
+// A transaction would queue behind senders, so this can't use planner.plan_for_any_ledger. Told
 // the limit, Postgres may expect fewer rows than that, and sort the rest of the ledger. With the
 // limit in a subquery it expects to stop early, and with no join it has only the index to follow.
 fn selected_between(edit reader: Teammate, after: Int, last: Int) -> List<Selected> {
