@@ -1,4 +1,19 @@
-// The tables, and the rules that the database enforces on them.
+// The tables, and the rules that the database enforces on them. No route should ever break
+// a rule, but they also bind other programs, and changes by hand.
+//
+// Besides the tables' own keys and checks, these rules are in force:
+// - A plan never changes: plan_is_final, engagement_is_kept and engagement_keeps_its_id.
+// - An entry never changes: entry_is_final and entry_is_kept.
+// - Entries lie end to end, and hold their points: position_is_positive,
+//   new_entries_follow_the_total and new_entries_hold_their_points.
+// - The totals are the entries' sums: those three, totals_start_at_zero and
+//   totals_end_at_the_last_entry.
+// - A closed ledger stays as it is: closing_is_final.
+// - A finding never changes, and comes in its turn: finding_is_final, finding_is_kept and
+//   finding_has_its_place.
+// - A new seat is for someone who has joined: seat_is_for_someone_who_joined.
+// - A team has one lead: new_seat_leaves_one_lead, changed_seat_leaves_one_lead and
+//   lead_keeps_their_seat.
 import server/db
 import server/db_group
 import server/db_rules
@@ -11,7 +26,8 @@ import server/session_sql
 pub type Migrations {}
 
 // At startup the server runs any of these that it hasn't run before. To change a table, add a step
-// at the end, and never edit one that has run.
+// at the end, and never edit one that has run. Every rule that's written out here is in force, so
+// if you drop one, move it to the end of the file, and name it here in its place.
 pub Migrations is db.Schema {
   steps = [
     // Another app has another id, so neither starts on the other's database.
@@ -66,7 +82,7 @@ pub Migrations is db.Schema {
       "create index concurrently if not exists selection on entry (engagement_id, position) where selected",
     ),
 
-    // No route should ever break these. They also bind other programs, and changes by hand.
+    // Nobody can change an entry or a plan (rule 5 of NOTES.md).
     db_rules.on_update("entry_is_final", "entry", "false"),
     db_rules.on_delete("entry_is_kept", "entry", "false"),
     db_rules.on_update(
@@ -78,15 +94,7 @@ pub Migrations is db.Schema {
           and new.set_by = old.set_by and new.set_at = old.set_at
         """,
     ),
-    db_rules.on_insert(
-      "entry_follows_the_last",
-      "entry",
-      """
-        (new.position = 1 and new.cents_before = 0) or new.cents_before = (
-          select cents_before + amount_cents from entry
-          where engagement_id = new.engagement_id and position = new.position - 1)
-        """,
-    ),
+    retired_entry_follows_the_last,
 
     // The next three make the totals the sums of the entries, without adding those up at each
     // commit. Entries have no gaps, so the last one settles all but selected_count.
@@ -137,7 +145,8 @@ pub Migrations is db.Schema {
         """,
     ),
 
-    // These two refuse all that entry_follows_the_last did, with one query for a whole batch.
+    // These two leave no gap or overlap between entries, with one query for a whole batch. They
+    // replace entry_follows_the_last, which ran one for each entry.
     db.step(
       "position_is_positive",
       "alter table entry add constraint position_is_positive check (position >= 1) not valid",
@@ -175,7 +184,8 @@ pub Migrations is db.Schema {
       "delete from st_seat where who in (select id from st_member where login = 'invited')",
     ),
 
-    // A handover has to know who is disabled, which members_sql can't say inside a transaction.
+    // Adding a teammate, listing the team and handing over all have to know who is disabled, which
+    // members_sql can't say inside a transaction.
     db.step(
       "create_standing",
       """
@@ -200,6 +210,8 @@ pub Migrations is db.Schema {
         """,
     ),
     db_rules.on_delete("lead_keeps_their_seat", "st_seat", "old.role <> 'lead'"),
+
+    // Both columns are null while the ledger is open.
     db.step(
       "add_closing",
       """
@@ -220,6 +232,8 @@ pub Migrations is db.Schema {
             and new.entry_count = old.entry_count and new.total_cents = old.total_cents)
         """,
     ),
+
+    // Each revision of a finding is a row of its own.
     db.step(
       "create_finding",
       """
@@ -264,3 +278,16 @@ pub Migrations is db.Schema {
     ).ignorable(),
   ]
 }
+
+// ## Rules that are no longer in force
+
+// A later step drops this, but databases have run it, so it has to stay as it is.
+const retired_entry_follows_the_last = db_rules.on_insert(
+  "entry_follows_the_last",
+  "entry",
+  """
+    (new.position = 1 and new.cents_before = 0) or new.cents_before = (
+      select cents_before + amount_cents from entry
+      where engagement_id = new.engagement_id and position = new.position - 1)
+    """,
+)
