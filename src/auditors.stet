@@ -23,7 +23,7 @@ pub fn add_routes(edit router: http.Router<Text>) {
 
   // A code is never stored, so a retry can't be sent the same one.
   router.change("POST /auditors", invite, key: :ignored)
-  router.change_after("POST /auditors/:name/disable", find_auditor, disable)
+  router.change_after("POST /auditors/:name/disable", find_id, disable)
 }
 
 // Returns the auditor who would sign in with this name. It can't be asked inside a transaction, and
@@ -68,9 +68,9 @@ fn change_password(caller: SignedIn<Text>, request: Request, form: PasswordChang
   })
 }
 
-fn find_auditor(_: Staff<Text>, take _key: http.CallKey, name: Str) -> Text? { named(name)?.id }
+fn find_id(_: Staff<Text>, take _key: http.CallKey, name: Str) -> Text? { named(name)?.id }
 
 // An account is never removed, since engagements record what its auditor did.
-fn disable(admin: Staff<Text>, edit tx: Tx, auditor: Text?) {
-  members.disable(edit tx, error.found(auditor), members.as_staff(admin), accounts)
+fn disable(admin: Staff<Text>, edit tx: Tx, id: Text?) {
+  members.disable(edit tx, error.found(id), members.as_staff(admin), accounts)
 }

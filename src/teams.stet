@@ -1,4 +1,5 @@
-// An engagement's lead chooses its team, and who leads it next.
+// An engagement's lead chooses its team, and who leads it next. An auditor has an account,
+// and a seat on each of their teams. A standing is a seat, and whether its auditor is disabled.
 import error
 import json { Json }
 import sql { Row }
@@ -14,29 +15,32 @@ import ./inputs { StorableText }
 
 pub fn add_routes(edit router: http.Router<Text>) {
   router.query("GET /engagements/:engagement/team", list)
-  router.change_after("PUT /engagements/:engagement/team/:name", find_auditor, add)
-  router.change_after("DELETE /engagements/:engagement/team/:name", find_auditor, remove)
-  router.change_after("PUT /engagements/:engagement/lead", find_successor, hand_over)
+  router.change_after("PUT /engagements/:engagement/team/:name", find_account, add)
+  router.change_after("DELETE /engagements/:engagement/team/:name", find_account, remove)
+  router.change_after("PUT /engagements/:engagement/lead", find_successor_id, hand_over)
 }
 
-data Auditor is Json, Row { name: Text, role: Role, is_disabled: Bool }
-data Team is Json { items: List<Auditor> }
+// A teammate as the team's list shows them.
+data Listed is Json, Row { name: Text, role: Role, is_disabled: Bool }
+data Team is Json { items: List<Listed> }
 
+// Only a standing says who is disabled, and only a seat has `n`, the order in which they were
+// added.
 fn list(caller: Teammate, edit tx: Tx) -> Team {
-  items = tx.all<Auditor>("""
-    select auditor.name, seat.role, standing.is_disabled from {access.team(caller)} seat
+  items = tx.all<Listed>("""
+    select account.name, seat.role, standing.is_disabled from {access.team(caller)} seat
     join {access.standings(caller)} standing on standing.who = seat.who
-    join {members_sql.member_names()} auditor on auditor.id = seat.who
+    join {members_sql.member_names()} account on account.id = seat.who
     order by seat.n
     """)
   Team { items }
 }
 
-fn find_auditor(_: Teammate, take _key: http.CallKey, name: Str) -> Member? { auditors.named(name) }
+fn find_account(_: Teammate, take _key: http.CallKey, name: Str) -> Member? { auditors.named(name) }
 
-fn add(caller: Teammate, edit tx: Tx, auditor: Member?) {
+fn add(caller: Teammate, edit tx: Tx, account: Member?) {
   team = access.team_to_change(caller)
-  added = error.found(auditor)
+  added = error.found(account)
   if added.invited {
     fail error.conflict("That auditor hasn't joined yet.", code: "not_joined")
   }
@@ -52,15 +56,15 @@ fn add(caller: Teammate, edit tx: Tx, auditor: Member?) {
   refuse_if_disabled(row.required(standing))
 }
 
-fn refuse_if_disabled(auditor: Standing) {
-  if auditor.is_disabled {
+fn refuse_if_disabled(standing: Standing) {
+  if standing.is_disabled {
     fail error.conflict("That auditor is disabled.", code: "is_disabled")
   }
 }
 
-fn remove(caller: Teammate, edit tx: Tx, auditor: Member?) {
+fn remove(caller: Teammate, edit tx: Tx, account: Member?) {
   team = access.team_to_change(caller)
-  id = error.found(auditor).id
+  id = error.found(account).id
   if id == caller.id {
     fail error.conflict("The lead can't leave the team.", code: "is_lead")
   }
@@ -70,17 +74,19 @@ fn remove(caller: Teammate, edit tx: Tx, auditor: Member?) {
 
 data Successor is Json { name: StorableText }
 
-fn find_successor(_: Teammate, take _key: http.CallKey, successor: Successor) -> Text? {
+fn find_successor_id(_: Teammate, take _key: http.CallKey, successor: Successor) -> Text? {
   auditors.named(successor.name)?.id
 }
 
-fn hand_over(caller: Teammate, edit tx: Tx, auditor: Text?) {
+fn hand_over(caller: Teammate, edit tx: Tx, successor_id: Text?) {
   standings = tx.all<Standing>("select * from {access.standings(caller)}")
   lead = standings.first_where(one => one.role is :lead) else panic("a team has a lead")
-  if auditor == lead.who { return }  // So a retry is safe, though the caller is no longer the lead.
+
+  // So a retry is safe, though the caller is no longer the lead.
+  if successor_id == lead.who { return }
 
   team = access.team_to_hand_over(caller, lead)
-  successor = standings.first_where(one => auditor == one.who)
+  successor = standings.first_where(one => successor_id == one.who)
     else fail error.conflict("That auditor isn't on the team.", code: "not_on_team")
 
   refuse_if_disabled(successor)
