@@ -18,20 +18,18 @@
 These are the ones that neither SPEC.md nor README.md gives.
 
 ### Engagements and entries
-- The start is from 1 to the interval, since a later one could miss a large first entry. The team sees it, since the sample needn't resist its own auditors.
-- A wrong plan or entry can't be corrected, so start another engagement.
+- The team sees the start, since the sample needn't resist its own auditors.
+- A wrong plan or entry can't be corrected, so create another engagement.
 - A credit is refused, so credits are sampled by their size, in an engagement of their own. An entry of zero gets a place, and is never selected.
 - An entry is known by its reference, which is unique in its engagement, so the lines of one journal each need their own. References are compared exactly, so INV-1 and inv-1 are two entries.
 - An entry that's sent again with the same amount and description gets its first place, marked `is_repeat`. If either differs, the batch gets 409 `reference_taken`.
 - A batch of entries is placed in its own order, with no other entry in between.
 - After closing, repeats are still answered, but a new entry gets 409 `closed`, even one of zero.
 - A closing at any figure but the running total gets 409 `total_differs`, even a negative one. That, and the 403 for a teammate who isn't the lead, also hold once the ledger is closed. Closing again keeps the first `closed_by` and `closed_at`.
-- A running total can reach 2^63 − 1 cents, past which a batch gets 409 `total_too_large`. Amounts are JSON numbers, so a JavaScript client needs a BigInt parser past 2^53.
 
 ### Batches and text
 - If any entry or finding in a batch is refused, none is saved, and the reply's `field` names the first that's refused. For a 409 or a duplicate, that's an entry's reference, or a finding's field, such as `findings[2].position` or `findings[2].revision`.
 - A reference or a position that's in one batch twice gets 400, which names the first item to repeat an earlier one, and comes before any 409.
-- A reference has 1 to 200 bytes, a description or a note up to 1,000, and an engagement's name 1 to 200 characters.
 - Postgres can't store the character NUL. So one in a reference, a description, a note, an engagement's name or a new lead's name gets 400, with a `field` such as `entries[2].description`.
 
 ### Findings and the evaluation
@@ -53,6 +51,5 @@ These are the ones that neither SPEC.md nor README.md gives.
 - A handover leaves the old lead as an ordinary teammate, and interrupts nobody's batch or download. A teammate who may name the new lead may name themselves. A name that isn't on the team gets 409 `not_on_team`, and a disabled teammate gets 409 `is_disabled`. But naming the current lead gets 204 for any teammate and changes nothing, even if that lead is disabled.
 - An admin who tries to disable one of the same or a higher rank gets 403 `outranked`. Admins from before `ADMIN_RANK` have rank 1.
 - An invitation's code works once, within a week, and inviting the same name again replaces it. Whoever holds it, including the admin, could use it first, so a lead should add someone once they say that they're in.
-- A session lasts 30 days.
 - There's no password reset, and a disabled account stays disabled. Invite the person under a new name.
 - Auditors' names that differ only in case, or in how an accent is typed, are one name. It's shown as it was first invited.

@@ -1,30 +1,50 @@
 # Dollar Unit Audit Sampling
 
-An HTTP service that draws a monetary-unit sample from a ledger as its entries arrive. A lead auditor sets an engagement's interval and random start, the team streams entries in through any number of servers that share one Postgres database, and the selection is downloaded for fieldwork. The lead then closes the ledger, the team records its findings, and the service says how far the ledger may be overstated. NOTES.md has the rules.
+This is an HTTP service for auditors whose ledger is too long to check entry by entry. It chooses a sample of the entries for them to examine, and then works out from their findings how far the whole ledger may be overstated. Any number of servers can share its Postgres database, so a team can send one ledger from several places at once.
 
-## Running it
-It needs Postgres 14 or later. `stet build` writes the program to tmp/main. Start it with these settings:
+## How it works
+The service draws a **monetary-unit sample**, which chooses cents instead of entries, so that a larger amount is more likely to be examined. It lays the entries end to end as they arrive, and each covers its own stretch of the running total.
 
-| Setting | |
-|-|-|
-| `DATABASE_URL` | The database, whose tables it creates. Give every copy the same one. |
-| `ADMIN_NAME`, `ADMIN_PASSWORD` | An admin, who invites the auditors. The account is created if the name is new. |
-| `ADMIN_RANK` | The rank that this admin is created with, from 1 to 1,000, and 1 if it's unset or empty. It never changes an existing account. |
-| `HOST`, `PORT`, `HOSTS` | Where it listens (127.0.0.1 and 8080 by default), and the host names that it answers to. |
+Two numbers, together called the plan, say which cents are chosen. The **interval** is the distance from one chosen cent to the next. The **start** is the first of them, from 1 to the interval, and it should be random. The chosen cents are called **sampling points**, and an entry is **selected** if its stretch holds one. An entry of at least the interval always does.
 
-With `ADMIN_NAME=admin` and `ADMIN_PASSWORD='a long admin password'`:
+For example, with an interval of 100 and a start of 30, the points are 30, 130, 230 and so on. Entries of 40, 5 and 100 cents cover the cents 1 to 40, 41 to 45, and 46 to 145. So the first and the third are selected.
+
+The audit of one ledger is called an **engagement**, and it has five steps:
+1. An auditor creates the engagement with its plan, becomes its **lead**, and chooses its team.
+2. The team sends the ledger's entries, and downloads the selected ones to examine.
+3. The lead **closes** the ledger, once its total agrees with the books.
+4. The team records a **finding** for each selected entry, which says what it's really worth.
+5. The service **evaluates** the findings, and gives an upper limit for the overstatement.
+
+## A first audit
+You need Stet, Postgres 14 or later, Python 3, and curl 7.82 or later. Run these commands in one shell, from the top of this project.
+
+First build the program and start the server. The script kit/bin/with-database runs a Postgres for it, with a new database in the folder that `DATA` names, unless you've set `DATABASE_URL`.
 
 ```sh
-api=http://127.0.0.1:8080
-field() { python3 -c "import json, sys; print(json.load(sys.stdin)['$1'])"; }
+stet build
+DATA=$(mktemp -d) ADMIN_NAME=admin ADMIN_PASSWORD='a long admin password' \
+  kit/bin/with-database tmp/main &
+server=$!
 
-# The admin invites Ann, who chooses a password and signs in.
+# Wait until it answers.
+api=http://127.0.0.1:8080
+curl -s --retry 60 --retry-delay 1 --retry-connrefused $api/healthz
+```
+
+The admin invites Ann, who chooses a password and signs in.
+
+```sh
+field() { python3 -c "import json, sys; print(json.load(sys.stdin)['$1'])"; }
 admin=$(curl -s $api/login --json '{"name": "admin", "password": "a long admin password"}' | field token)
 code=$(curl -s $api/auditors --oauth2-bearer "$admin" --json '{"name": "ann"}' | field code)
 curl -s $api/join --json '{"code": "'"$code"'", "password": "only ann knows this"}'
 ann=$(curl -s $api/login --json '{"name": "ann", "password": "only ann knows this"}' | field token)
+```
 
-# She samples every $1,000, starting at $300.
+She creates an engagement with an interval of $1,000 and a start of $300, sends two entries, and downloads the selection. In a real audit she would leave the start out, and the service would draw one.
+
+```sh
 id=$(curl -s $api/engagements --oauth2-bearer "$ann" \
   --json '{"name": "Payables", "interval_cents": 100000, "start_cents": 30000}' | field id)
 curl -s $api/engagements/$id/entries --oauth2-bearer "$ann" --json '{"entries": [
@@ -53,10 +73,27 @@ curl -s "$api/engagements/$id/evaluation?confidence=95&tolerable_cents=25000" --
 {"found_cents":10000,"projected_cents":10000,"upper_limit_cents":22000,"understated_cents":0,"trivial_count":0,"is_acceptable":true}
 ```
 
-She concludes that it's overstated by at most $220, which is acceptable. That's the $100 that she found, and all $120 of INV-1, which nobody examined. In a larger ledger, sampling risk would set the limit instead, at $3,100.
+She concludes that it's overstated by at most $220, which is acceptable. That's the $100 that she found, and all $120 of INV-1, which nobody examined. A larger ledger would have far more that nobody examined, and the same finding would give a limit of $3,100.
+
+Stop the server when you're done.
+
+```sh
+kill $server
+```
+
+## Settings
+To use a database of your own, run `tmp/main` directly. It reads these settings from its environment.
+
+| Setting | What it means |
+|-|-|
+| `DATABASE_URL` | This is the address of the database, in which the server creates its tables. Give every server the same one. |
+| `ADMIN_NAME`, `ADMIN_PASSWORD` | These are for an admin, who invites the auditors. The account is created if the name is new. |
+| `ADMIN_RANK` | This is the rank that the admin is created with, from 1 to 1,000. It's 1 if it's unset or empty, and it never changes an existing account. |
+| `HOST`, `PORT` | The server listens here, which is 127.0.0.1 and 8080 by default. |
+| `HOSTS` | This lists the host names that the server answers to. |
 
 ## Routes
-Bodies are JSON. Send the token from `/login` as a bearer token.
+Bodies are JSON. Send the token from `/login` as a bearer token. In the table, `…` stands for `/engagements/:id`. NOTES.md has the finer rules, including why a request may be refused.
 
 | Route | Who | What it does |
 |-|-|-|
@@ -81,32 +118,39 @@ Bodies are JSON. Send the token from `/login` as a bearer token.
 | `GET …/evaluation` | The team | Needs `?confidence=`, a whole percent from 50 to 99, and `tolerable_cents`, and takes an optional `trivial_cents`. Evaluates a closed ledger, once every selected entry has a finding. |
 | `GET /healthz` | Anyone | Says that the server is up. |
 
-A place covers the cents from `cents_before` + 1 to `cents_before` + `amount_cents`. Its `points` are an interval apart, from `first_point` to `last_point`. Lists of engagements, entries and findings come in pages: pass a page's `next` as `?after=`, and optionally a `limit`.
+An entry's place gives its `position` in the ledger, from 1, and its stretch, which is the cents from `cents_before` + 1 to `cents_before` + `amount_cents`. Its `points` are an interval apart, from `first_point` to `last_point`.
+
+### Limits
+- A batch has up to 1,000 entries or findings, and a longer one gets 400.
+- A batch's body has up to 8,000,000 bytes, and any other body up to 65,536. A longer one gets 413.
+- Lists come in pages, apart from the team's. Pass a page's `next` as `?after=` to get the next one. A page has up to 1,000 entries or findings, or up to 100 engagements. You can ask for fewer with `limit`, and a `limit` of 0, or one above that size, gets 400.
+- A reference has 1 to 200 bytes, and a description or a note has up to 1,000. An engagement's name has 1 to 200 characters.
+- A running total can reach 2^63 − 1 cents, and a batch that would pass that gets 409 `total_too_large`. Amounts are JSON numbers, so a JavaScript client needs a BigInt parser past 2^53.
 
 ### Sessions
-**Have senders that work under one name share one token,** instead of each signing in. An auditor can have 20 sessions, and a 21st sign-in ends the one whose use was noted longest ago. Use is noted at sign-in, and then by a request at most once a minute, so it can be up to a minute behind.
+**Have senders that work under one name share one token,** instead of each signing in. A session lasts 30 days from its sign-in, however much it's used. An auditor can have 20 sessions, and a 21st sign-in ends the one whose use was noted longest ago. Use is noted at sign-in, and then by a request at most once a minute, so it can be up to a minute behind.
 
 A session that's in use can therefore be the one that ends, if the others signed in or were used within a minute of its last request. It outlasts an idle one once it has been used 61 s or more after that one was last used or signed in.
 
 ## The evaluation
-An entry's overstatement is its amount less its latest audited amount, if that's positive. It's trivial if it's at most `trivial_cents`, a whole number of 0 or more that's 0 if it's left out, and applies to that request alone. A trivial overstatement is found, but isn't projected, even in a large entry.
+An entry's **overstatement** is its amount less its latest audited amount, if that's positive. It's **trivial** if it's at most the **threshold**, which is `trivial_cents`. That's a whole number of 0 or more, which is 0 if it's left out, and applies to that request alone. A trivial overstatement is found, but doesn't count toward the projected figure or the upper limit, except through the cap and the floors below.
 
-Any other overstatement counts in full. An entry of at least the interval is large, and its overstatement counts once. Each of the rest has a projection, which is overstatement × interval ÷ amount, rounded up to a cent. Those are p1, p2 and so on, largest first, and there may be up to 1,000.
+Every other overstatement counts. An entry of at least the interval is **large**, and its overstatement counts as it is. A smaller entry stands for a whole interval of the ledger, so its overstatement counts as its **projection**, which is overstatement × interval ÷ amount, rounded up to a cent. The projections are called p1, p2 and so on, largest first, and there may be up to 1,000.
 
-F(k) is the smallest multiple of 0.01 that, as a Poisson mean, makes k or fewer no likelier than (100 − confidence)%. At 95, F(0), F(1) and F(2) are 3.00, 4.75 and 6.30.
+The upper limit also allows for **sampling risk**, which is the chance that the sample looks better than the ledger is. It does that with factors that depend on the `confidence`. The factor F(k) is the smallest multiple of 0.01 that, as a Poisson mean, makes k or fewer no likelier than (100 − confidence)%. At 95, F(0), F(1) and F(2) are 3.00, 4.75 and 6.30.
 
-| Field | |
-|-|-|
-| `found_cents` | The sum of all overstatements, including trivial ones. |
-| `projected_cents` | The large entries' overstatements that aren't trivial, plus the projections. |
-| `upper_limit_cents` | The large entries' overstatements that aren't trivial, plus F(0) × interval, plus (F(k) − F(k−1)) × pk for each k, with the sum rounded up to a cent. |
-| `understated_cents` | The sum of the amounts by which findings exceed their entries. |
-| `trivial_count` | How many entries have a trivial overstatement. |
-| `is_acceptable` | Whether the upper limit is at most `tolerable_cents`. |
+- `found_cents` is the sum of all overstatements, including trivial ones.
+- `projected_cents` is the large entries' overstatements that aren't trivial, plus the projections.
+- `upper_limit_cents` is the large entries' overstatements that aren't trivial, plus F(0) × interval, plus (F(k) − F(k−1)) × pk for each k, with the sum rounded up to a cent.
+- `understated_cents` is the sum of the amounts by which findings exceed their entries.
+- `trivial_count` is how many entries have a trivial overstatement.
+- `is_acceptable` says whether the upper limit, after the cap and the floor below, is at most `tolerable_cents`.
 
-Only unselected entries can hide more, so the projected figure and the upper limit are capped at `found_cents` plus those entries' amounts. Passing over trivial overstatements never takes the projected figure below `found_cents`, or the upper limit below what the projected figure would be with no threshold, cap included. If it would, the figure is raised to that, however many are trivial, and `is_acceptable` goes by the raised limit.
+Only unexamined entries, which are the unselected ones, can hide more than was found. So the projected figure and the upper limit share a **cap**, which is `found_cents` plus those entries' amounts.
 
-**The upper limit still allows nothing for sampling risk in trivial overstatements.** It covers what they project to, but the ledger may hold more of them than the sample suggests. So with a threshold, the limit may not have the confidence that was asked for. If many are trivial, evaluate without one too.
+Each of the two is then raised to its **floor**, if it's below it. The projected figure's floor is `found_cents`. The upper limit's floor is what the projected figure would be with no threshold, cap included, however many overstatements are trivial. The floors only make a difference if an overstatement is trivial.
+
+**The upper limit allows nothing for sampling risk in trivial overstatements.** It covers what they project to, but the ledger may hold more of them than the sample suggests. So with a threshold, the limit may not have the confidence that was asked for. If many are trivial, evaluate without one too.
 
 **Understatement isn't projected,** and offsets nothing. An entry that's too small is less likely to be selected, and one that's missing never is, so an acceptable result says nothing about how far the ledger is understated.
 
@@ -121,8 +165,10 @@ To shut out an admin:
 3. Invite again anyone who hasn't joined yet, which replaces the codes that the old admin has seen.
 
 ## What's proved, and what's tested
+What's proved holds for every input, and `stet prove --thorough` checks it. What's only tested was tried on chosen and generated inputs, which `stet test --thorough --scripts` does again. AGENTS.md says where to find the code and the tests.
+
 ### Proved
-**For each entry as it arrives,** given the engagement's plan and totals and any entry that already has its reference (src/sampling.stet and src/ledger.stet):
+**These hold for each entry as it arrives,** given the engagement's plan and totals and any entry that already has its reference (src/sampling.stet and src/ledger.stet):
 - A new entry whose amount is at least the interval is selected.
 - It holds exactly as many points as there are numbers start + k·interval in its stretch, and is selected just when it holds one. Its first and last points are the right ones.
 - It begins at the cent after the running total, which then grows by exactly its amount.
@@ -131,19 +177,20 @@ To shut out an admin:
 - An entry that already has a place is neither changed nor counted again, and no batch is placed that has a reference twice.
 - The rows that are handed back to be saved have that place and those totals, with the amount and description that were sent.
 
-**For a closing by the lead** (src/ledger.stet): it's accepted just when its figure is the running total. The first records who closed the ledger, and a repeat or a refusal changes nothing.
+**A closing by the lead** is accepted just when its figure is the running total (src/ledger.stet). The first records who closed the ledger, and a repeat or a refusal changes nothing.
 
-**For a whole ledger,** after any arrivals and closings in any order, including repeats and refusals (src/whole_ledger.stet): the totals are the sums of the entries, no two entries share a position or a cent, each holds its points, and every entry that was accepted still has the place that it was given. If a closing was accepted, the ledger is still closed, and its total is that control total. This runs the real placing and closing code on entries in memory, one at a time and not in batches.
+**A whole ledger stays sound** after any arrivals and closings in any order, including repeats and refusals (src/whole_ledger.stet). Its totals are the sums of the entries, no two entries share a position or a cent, each holds its points, and every entry that was accepted still has the place that it was given. If a closing was accepted, the ledger is still closed, and its total is that control total. This runs the real placing and closing code on entries in memory, one at a time and not in batches.
 
-**For a new engagement** (src/engagements.stet): a start that's given is kept, if it's within the interval. One that's left out is drawn once, and every start from 1 to the interval is as likely, if Stet's random numbers are fair. The row that's handed over to be saved has that plan, who set it and whether it was drawn.
+**A new engagement** keeps a start that's given, if it's within the interval (src/engagements.stet). One that's left out is drawn once, and every start from 1 to the interval is as likely, if Stet's random numbers are fair. The row that's handed over to be saved has that plan, who set it and whether it was drawn.
 
-**For an evaluation's arithmetic,** given the interval, the total, `trivial_cents`, `tolerable_cents`, and each selected entry's amount and audited amount (src/projection.stet and src/whole_sample.stet):
+**These hold for an evaluation's arithmetic,** given the interval, the total, `trivial_cents`, `tolerable_cents`, and each selected entry's amount and audited amount (src/projection.stet and src/whole_sample.stet):
 - Each figure is exactly what's defined above, for the factors that it's given. That those are the right F(k) is only tested.
 - The arithmetic refuses just when there are over 1,000 projections, or the understatements pass 2^63 − 1.
-- Found ≤ projected ≤ upper limit.
+- What's found is never more than what's projected, and that's never more than the upper limit.
+- If no overstatement is trivial, the floors change nothing.
 - The upper limit is never below what's projected with no threshold, however many overstatements are trivial. If every selected entry is worthless, it's at least an interval for each, or else the whole total.
 - Lowering any audited amounts never lowers the upper limit, though it may lead to a refusal for too many projections. So raising them never raises it.
-- With a `trivial_cents` of 0, nothing is trivial, so every overstatement counts in full.
+- With a `trivial_cents` of 0, nothing is trivial, so every overstatement counts.
 - Raising `trivial_cents` never raises the upper limit, and never changes `found_cents` or `understated_cents`.
 
 These proofs stop at the database, and at the request and the reply. They don't cover locking, loading or saving rows, any SQL, or reading and writing JSON and CSV.
@@ -165,17 +212,17 @@ These checks don't cover accounts or who is chosen for a team, so a program that
 A download or an evaluation counts its rows, and fails if they aren't as many as the engagement's `selected_count`.
 
 ### Only tested
-- Locking, loading and saving, and so that valid entries get in across servers, crashes and retries, that a batch stays together, and that a refused batch saves nothing. That's tested with simulated faults, and with three real servers of which one is killed.
-- That only the lead closes a ledger, that a closing and a batch take turns, and that of two rival corrections one is accepted and the other gets 409. The races are tested in simulation and across real servers.
-- Which findings are accepted, repeated or refused.
-- That an evaluation waits for the closing and for every finding, and reads each selected entry's latest one, all at one moment.
-- That the proved arithmetic is handed each of those findings once, with the engagement's interval and total and the values in the request.
-- That `trivial_cents` is 0 if it's left out, and which values get 400.
-- The factors. All 50,050 are compared with those that slow/factors.py works out to 50 digits.
-- That the database's checks refuse what's listed above.
-- That only a team can see an engagement or add to it, and that no reply tells an outsider that it exists. How long a reply takes isn't tested.
-- Who may add a teammate or name a new lead, that a disabled auditor is refused as either and is marked in the list, and that handovers take turns. That's tested against a model, with simulated races and faults, and across real servers.
-- Which seats an upgrade drops.
-- That the time to send or read a ledger doesn't depend on what came before it. test/rows_read.py counts the rows that Postgres reads after eight histories, and slow/new_ledgers.py times ledgers after millions of earlier entries. Both need psql, and have only been run on Postgres 15.
-- Signing in, which session a 21st sign-in ends, invitations, admins' ranks, the limits on text, and comparing references exactly.
-- What the lists and the download show, that a download is the selection as it was when it began, and that it outlasts a handover but is cut off when its auditor loses access.
+- Valid entries get in across servers, crashes and retries, a batch stays together, and a refused batch saves nothing. These depend on locking, loading and saving, which are tested with simulated faults, and with three real servers of which one is killed.
+- Only the lead closes a ledger, a closing and a batch take turns, and of two rival corrections one is accepted and the other gets 409. The races are tested in simulation and across real servers.
+- Findings are accepted, repeated or refused as NOTES.md says.
+- An evaluation waits for the closing and for every finding, and reads each selected entry's latest one, all at one moment.
+- The proved arithmetic is handed each of those findings once, with the engagement's interval and total and the values in the request.
+- `trivial_cents` is 0 if it's left out, and a value that isn't allowed gets 400.
+- The factors are the right ones. All 50,050 are compared with those that slow/factors.py works out to 50 digits.
+- The database's checks refuse what's listed above.
+- Only a team can see an engagement or add to it, and no reply tells an outsider that it exists. How long a reply takes isn't tested.
+- Only the right people can add a teammate or name a new lead, and handovers take turns. A disabled auditor can't be added or named, and is marked in the list. All that is tested against a model, with simulated races and faults, and across real servers.
+- An upgrade drops the seats of those who haven't joined, and no others.
+- The time to send or read a ledger doesn't depend on what came before it. test/rows_read.py counts the rows that Postgres reads after eight histories, and slow/new_ledgers.py times ledgers after millions of earlier entries. Both need psql, and have only been run on Postgres 15.
+- Signing in, sessions, invitations and admins' ranks work as described. So do the limits on batches, bodies, pages and text, and references are compared exactly.
+- The lists and the download show what was saved. A download is the selection as it was when it began, and it outlasts a handover but is cut off when its auditor loses access.
