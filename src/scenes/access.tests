@@ -48,7 +48,7 @@ test "each route keeps teams apart" {
     // A lead may add any auditor.
     :shared_input("PUT /engagements/:engagement/team/:name", "name"),
     :shared_input("POST /join", "code"),  // It works for whoever was handed it.
-    :untested("/auditors/*"),             // Only the admin can call these, as the first tests show.
+    :untested("/auditors/*"),             // Only the admin can call these, as accounts.tests shows.
   ])
 }
 
